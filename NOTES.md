@@ -1,0 +1,22 @@
+# Notes
+
+## Open questions about the spec
+- **Is day ninety "within ninety days"?** Taken as yes. Two runs of a long answer have to be at
+  least 91 days apart.
+- **Does a puzzle that has one long answer twice run it twice?** Taken as yes, which is the safer
+  reading. It may be submitted and accepted, but it can't be scheduled: it clashes with itself.
+- **What if editors count shorter answers as long, and the schedule then has a clash?** The change
+  is refused, with the clash, until one of the puzzles is moved. A clash between puzzles that have
+  both run already can't be mended, so it doesn't stand in the way.
+- **When has a puzzle run?** From the start of its date in UTC, since the spec names no time zone.
+
+## Rules that must always hold
+1. A long answer never runs twice within ninety days, whichever puzzle was scheduled first, and
+   even when two editors act at once.
+2. When a date is refused, I'm told which answer clashes and with which puzzle, and I'm never
+   refused for a clash that isn't there.
+3. A grid gets in only if it looks the same after a half turn, all its letters connect, and its
+   numbering is correct.
+4. No other constructor can see my submission, and nobody can alter what I sent.
+5. Only editors accept puzzles, give them dates and say how many letters count as long.
+6. A puzzle that has run keeps its date, so its answers go on counting against later ones.
