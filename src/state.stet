@@ -1,0 +1,39 @@
+// The stored data, and the rules that every change to it follows.
+import server/saved_state { Tx }
+import server/store
+import ./puzzle { Puzzle }
+
+// `constructor` is the id of the member who sent it.
+pub data Submission { constructor: Text, submitted_at: Moment, puzzle: Puzzle }
+
+// The table is private, so a handler can only reach a row through this module's methods.
+pub type State { submissions: store.Table<Text, Submission> = store.Table() }
+pub State is store.Tables
+
+pub const database = saved_state.Database<State>.new()
+
+pub State is saved_state.Stored {
+  keeps_members = true
+
+  // This runs after every change. If a rule is broken, nothing is saved.
+  fn rules(before: State, after: State, edit tx: Tx) {
+    State { submissions } = after
+
+    is_as_sent = submissions.all_changes(before.submissions, (_, was, now) => match (was, now) {
+      (none, some(added)) => added.constructor == tx.user_id
+      (some(earlier), some(later)) =>
+        later.constructor == earlier.constructor and later.puzzle == earlier.puzzle
+      (_, none) => true
+    })
+
+    kept_as_sent = tx.keeps_rule("a submission stays as its constructor sent it", is_as_sent)
+    proved require kept_as_sent
+  }
+}
+
+// Returns the new submission's id.
+pub fn State.submit(edit self, edit tx: Tx, take puzzle: Puzzle) -> Text {
+  id = tx.new_id()
+  @submissions.insert(id, Submission { constructor: tx.user_id, submitted_at: tx.now, puzzle })
+  id
+}

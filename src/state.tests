@@ -1,0 +1,30 @@
+// These tests break each rule in `State.rules` on purpose. The routes never do, so nothing else
+// would notice if a rule were weakened or removed.
+import ./grid { Grid }
+
+fn sent_by(constructor: Str) -> Submission {
+  sent = Puzzle { title: "Ring", grid: Grid { rows: ["CAT", "O#O", "WAY"] } }
+  Submission { constructor, submitted_at: Moment.epoch(), puzzle: sent }
+}
+
+// Returns the rule that stops `user_id` from making this edit, starting from a State in which Ann
+// has sent the puzzle "ring".
+fn broken_rule(user_id: Str, make_edit: fn(edit State)) -> Text? {
+  var before = State {}
+  before.submissions.insert("ring", sent_by("ann"))
+  var after = copy before, tx = saved_state.fake_tx(user_id, Moment.epoch())
+  make_edit(edit after)
+  saved_state.run_rules(before, after, edit tx)
+  tx.broken_rule.map(broken => "{broken}")
+}
+
+test "a submission stays as its constructor sent it" {
+  rule = "a submission stays as its constructor sent it"
+  expect broken_rule("bo", state => state.submissions.put("new", sent_by("bo"))) is none
+  expect broken_rule("bo", state => state.submissions.put("new", sent_by("ann"))) == rule
+  expect broken_rule("bo", state => state.submissions.put("ring", sent_by("bo"))) == rule
+
+  var retitled = sent_by("ann")
+  retitled.puzzle.title = "Loop"
+  expect broken_rule("ann", state => state.submissions.put("ring", retitled)) == rule
+}
