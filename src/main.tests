@@ -1,11 +1,20 @@
 // These tests run the real server on a simulated network, disk and clock.
 import json
+import tasks
+import server/access_test { Customer }
+import server/request_search
 import server/scenarios { Reply, TestClient, anonymous, as_user, stored_rows }
+import server/two_worlds
 
 fn with_server(scenario: fn()) { scenarios.run(main, scenario) }
 
 fn sign_up(name: Str) -> TestClient {
   as_user(name).with_login(anonymous().post("/join", "name={name}&password={name}+password", :form))
+}
+
+fn log_in(name: Str) -> TestClient {
+  as_user(name)
+    .with_login(anonymous().post("/login", "name={name}&password={name}+password", :form))
 }
 
 fn submit(client: TestClient, title: Str, rows: List<Text>) -> Reply {
@@ -43,5 +52,74 @@ test "a grid has to be a rectangle of capitals and black squares" with scenarios
     }
 
     expect submit(ann, " ", ["CAT"]).text_at("field") == "title"
+  })
+}
+
+fn submit_ring(client: TestClient, title: Str) -> Reply {
+  submit(client, title, ["CAT", "O#O", "WAY"])
+}
+
+test "a constructor sees their own submissions, and nobody else's" with scenarios {
+  with_server(() => {
+    (ann, bo) = (sign_up("ann"), sign_up("bo"))
+    id = submit_ring(ann, "Ring").text_at("id")
+    expect ann.get("/puzzles/{id}").json_at("grid") == `["CAT","O#O","WAY"]`
+    expect ann.get("/puzzles").text_at("puzzles.0.title") == "Ring"
+    expect bo.get("/puzzles/{id}").status() == 404
+    expect bo.get("/puzzles").int_at("puzzles.size") == 0
+  })
+}
+
+test "a list comes in pages, oldest first" with scenarios {
+  with_server(() => {
+    ann = sign_up("ann")
+    for title in ["One", "Two", "Three"] { _ = submit_ring(ann, title) }
+    first = ann.get("/puzzles?limit=2")
+    expect first.int_at("puzzles.size") == 2 and first.text_at("puzzles.0.title") == "One"
+    last = ann.get("/puzzles?limit=2&cursor={first.text_at("next")}")
+    expect last.text_at("puzzles.0.title") == "Three" and last.json_at("next") == "null"
+  })
+}
+
+fn submit_with_key(client: TestClient, key: Int) -> Reply {
+  submit_ring(client.with_header("idempotency-key", "key-{key}"), "Ring")
+}
+
+test "whatever fails, an acknowledged puzzle is kept and a retry doesn't save it twice"
+    with scenarios {
+  with_server(() => {
+    ann = sign_up("ann")
+    replies = simulate(() => tasks.map_index(2, key => submit_with_key(ann, key)))
+    saved = ann.get("/puzzles")
+    for reply in replies {
+      if reply.end is :status(201) { expect saved.contains(reply.text_at("id")) }
+    }
+
+    for key in 0..2 { expect submit_with_key(ann, key).status() == 201 }
+    expect ann.get("/puzzles").int_at("puzzles.size") == 2
+  })
+}
+
+// The next three tests find each route by themselves. If one of them can't make a request work,
+// send that route one here.
+fn set_up_customer(name: Str) -> Customer {
+  (constructor, spare) = (sign_up(name), log_in(name))
+  _ = submit_ring(constructor, "By {name}")
+  Customer { people: [constructor], leavers: [(spare, spare.new_request("POST", "/logout", ""))] }
+}
+
+test "each route keeps constructors apart" with scenarios {
+  set_time_limit(5m)
+  access_test.run(with_server, set_up_customer)
+}
+
+test "no sequence of requests breaks a rule" (seed: request_search.Seed) with scenarios {
+  request_search.run(with_server, seed, set_up_customer)
+}
+
+test "no other constructor can tell that Ann has submitted a puzzle" with scenarios {
+  two_worlds.run(with_server, worlds => {
+    (ann, bo) = (set_up_customer("ann").people[0], set_up_customer("bo").people[0])
+    _ = worlds.secretly(owner: ann, outsiders: [bo, anonymous()], () => submit_ring(ann, "Secret"))
   })
 }

@@ -1,4 +1,9 @@
-// The stored data, and the rules that every change to it follows.
+// The stored data, and the rules that every change to it follows. access.stet says who may see it.
+part access
+
+import error
+import json { Json }
+import server/http
 import server/saved_state { Tx }
 import server/store
 import ./puzzle { Puzzle }
@@ -6,8 +11,19 @@ import ./puzzle { Puzzle }
 // `constructor` is the id of the member who sent it.
 pub data Submission { constructor: Text, submitted_at: Moment, puzzle: Puzzle }
 
+data Indexes { constructor: store.Index<Text> }
+
+Indexes is store.Indexes<Text, Submission> {
+  fn add_keys(edit self, _id: Text, submission: Submission) {
+    @constructor.add(submission.constructor)
+  }
+}
+
 // The table is private, so a handler can only reach a row through this module's methods.
-pub type State { submissions: store.Table<Text, Submission> = store.Table() }
+pub type State {
+  submissions: store.Table<Text, Submission, store.InMemory, Indexes> = store.Table(),
+}
+
 pub State is store.Tables
 
 pub const database = saved_state.Database<State>.new()

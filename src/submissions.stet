@@ -1,12 +1,16 @@
-// The routes for sending puzzles in.
+// The routes for sending puzzles in and reading them.
 import json { Json }
 import server/http { Created, Reply, Request, Response, SignedIn }
 import server/verbs { Verbs }
 import ./grid { Grid, Rows }
 import ./puzzle { Puzzle, Title }
-import ./state { database }
+import ./state { database, Summary, viewer_for }
 
-pub fn add_routes(edit router: http.Router<Text>) { router.write("POST /puzzles", submit) }
+pub fn add_routes(edit router: http.Router<Text>) {
+  router.write("POST /puzzles", submit)
+  router.read("GET /puzzles", list)
+  router.read("GET /puzzles/:id", show)
+}
 
 data NewPuzzle is Json { title: Title, grid: Rows }
 data Receipt is Json { id: Text }
@@ -15,5 +19,33 @@ fn submit(caller: SignedIn<Text>, request: Request, new: NewPuzzle) -> Response 
   sent = Puzzle { title: new.title, grid: Grid { rows: new.grid } }
   database.write(request, caller, (state, tx) => {
     Created(Receipt { id: state.submit(edit tx, sent) }).respond()
+  })
+}
+
+type PageSize = Int where 1 <= it <= 200
+data Wanted is http.Query { cursor: Text = "", limit: PageSize = 50 }
+
+data Listing { puzzles: List<Summary>, next: Text? }
+Listing is Json { writes_null = true }
+
+fn list(caller: SignedIn<Text>, request: Request, wanted: Wanted) -> Listing {
+  database.read(request, state => {
+    page = state.list(viewer_for(caller), wanted.cursor, wanted.limit)
+    Listing { puzzles: page.items, next: page.next }
+  })
+}
+
+data Details is Json { id: Text, constructor: Text, submitted_at: Moment, title: Text, grid: Rows }
+
+fn show(caller: SignedIn<Text>, request: Request, id: Str) -> Details {
+  database.read(request, state => {
+    found = state.submission(viewer_for(caller), id)
+    Details {
+      id,
+      constructor: found.constructor,
+      submitted_at: found.submitted_at,
+      title: found.puzzle.title,
+      grid: found.puzzle.grid.rows,
+    }
   })
 }
