@@ -59,6 +59,16 @@ fn submit_ring(client: TestClient, title: Str) -> Reply {
   submit(client, title, ["CAT", "O#O", "WAY"])
 }
 
+test "a lopsided grid is refused, with the square at fault" with scenarios {
+  with_server(() => {
+    ann = sign_up("ann")
+    reply = submit(ann, "Lopsided", ["CA#", "O#O", "WAY"])
+    expect reply.status() == 422 and reply.text_at("error") == "not_symmetric"
+    expect reply.text_at("message").ends_with("row 1, column 3")
+    expect ann.get("/puzzles").int_at("puzzles.size") == 0
+  })
+}
+
 test "a constructor sees their own submissions, and nobody else's" with scenarios {
   with_server(() => {
     (ann, bo) = (sign_up("ann"), sign_up("bo"))

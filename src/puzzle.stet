@@ -1,7 +1,30 @@
-// A puzzle, as its constructor sends it.
-import ./grid { Grid }
+// A puzzle, as its constructor sends it, and the checks that it has to pass to get in.
+import error
+import ./grid { Grid, Square }
 
 pub type Title = Text
   where not it.is_blank() and it.char_count() <= 200, "must have 1 to 200 characters"
 
 pub data Puzzle { title: Title, grid: Grid }
+
+pub spec fn Puzzle.is_sound(self) -> Bool { @grid.is_symmetric() }
+
+pub type Fault = not_symmetric(Square)
+
+// Returns the first reason that the puzzle can't get in.
+pub fn Puzzle.fault(self) -> Fault? {
+  claim (result is none) == @is_sound()
+
+  if @grid.asymmetry() is some(square) { return :not_symmetric(square) }
+  none
+}
+
+pub fn Fault.refusal(self) -> error.Error {
+  match self {
+    :not_symmetric(square) => error.new(
+      422,
+      "a half turn changes the pattern of black squares at {square.place()}",
+      code: "not_symmetric",
+    )
+  }
+}

@@ -44,11 +44,22 @@ pub State is saved_state.Stored {
 
     kept_as_sent = tx.keeps_rule("a submission stays as its constructor sent it", is_as_sent)
     proved require kept_as_sent
+
+    are_sound = submissions.all_changes(before.submissions, (_, was, now) => match (was, now) {
+      (none, some(added)) => added.puzzle.fault() is none
+      else => true
+    })
+
+    kept_sound = tx.keeps_rule("only a sound puzzle gets in", are_sound)
+    proved require kept_sound
   }
 }
 
 // Returns the new submission's id.
 pub fn State.submit(edit self, edit tx: Tx, take puzzle: Puzzle) -> Text {
+  claim succeeds == puzzle.is_sound()
+
+  if puzzle.fault() is some(fault) { fail fault.refusal() }
   id = tx.new_id()
   @submissions.insert(id, Submission { constructor: tx.user_id, submitted_at: tx.now, puzzle })
   id

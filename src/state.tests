@@ -28,3 +28,10 @@ test "a submission stays as its constructor sent it" {
   retitled.puzzle.title = "Loop"
   expect broken_rule("ann", state => state.submissions.put("ring", retitled)) == rule
 }
+
+test "only a sound puzzle gets in" {
+  var lopsided = sent_by("bo")
+  lopsided.puzzle.grid = Grid { rows: ["CAT", "O#O", "WA#"] }
+  expect broken_rule("bo", state => state.submissions.put("new", lopsided))
+    == "only a sound puzzle gets in"
+}
