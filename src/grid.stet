@@ -36,6 +36,20 @@ pub fn Grid.is_letter(self, row: Int, column: Int) -> Bool {
   0 <= row < @height() and 0 <= column < @width() and @rows[row][column] != black
 }
 
+// The squares that have letters, in reading order.
+pub fn Grid.letters(self) -> List<Square> {
+  claim every square: Square { result.has(square) == @has_letter(square.row, square.column) }
+
+  var found = List<Square>()
+  for row in 0..@height() {
+    for column in 0..@width() {
+      if @is_letter(row, column) { found.push(Square { row, column }) }
+    }
+  }
+
+  found
+}
+
 // ## Symmetry
 
 pub spec fn Grid.is_symmetric(self) -> Bool {

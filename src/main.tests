@@ -69,6 +69,14 @@ test "a lopsided grid is refused, with the square at fault" with scenarios {
   })
 }
 
+test "a grid in two pieces is refused, with a letter that's cut off" with scenarios {
+  with_server(() => {
+    reply = submit(sign_up("ann"), "Split", ["CAT", "###", "DOG"])
+    expect reply.status() == 422 and reply.text_at("error") == "not_connected"
+    expect reply.text_at("message").contains("row 3, column 1")
+  })
+}
+
 test "a constructor sees their own submissions, and nobody else's" with scenarios {
   with_server(() => {
     (ann, bo) = (sign_up("ann"), sign_up("bo"))

@@ -1,5 +1,6 @@
 // A puzzle, as its constructor sends it, and the checks that it has to pass to get in.
 import error
+import ./connection
 import ./grid { Grid, Square }
 
 pub type Title = Text
@@ -7,15 +8,18 @@ pub type Title = Text
 
 pub data Puzzle { title: Title, grid: Grid }
 
-pub spec fn Puzzle.is_sound(self) -> Bool { @grid.is_symmetric() }
+pub spec fn Puzzle.is_sound(self) -> Bool {
+  @grid.is_symmetric() and connection.is_connected(@grid)
+}
 
-pub type Fault = not_symmetric(Square)
+pub type Fault = not_symmetric(Square) | not_connected(Square)
 
 // Returns the first reason that the puzzle can't get in.
 pub fn Puzzle.fault(self) -> Fault? {
   claim (result is none) == @is_sound()
 
   if @grid.asymmetry() is some(square) { return :not_symmetric(square) }
+  if connection.cut_off_letter(@grid) is some(square) { return :not_connected(square) }
   none
 }
 
@@ -25,6 +29,11 @@ pub fn Fault.refusal(self) -> error.Error {
       422,
       "a half turn changes the pattern of black squares at {square.place()}",
       code: "not_symmetric",
+    )
+    :not_connected(square) => error.new(
+      422,
+      "the letter at {square.place()} is cut off from the first one",
+      code: "not_connected",
     )
   }
 }
