@@ -82,6 +82,8 @@ test "a constructor sees their own submissions, and nobody else's" with scenario
     (ann, bo) = (sign_up("ann"), sign_up("bo"))
     id = submit_ring(ann, "Ring").text_at("id")
     expect ann.get("/puzzles/{id}").json_at("grid") == `["CAT","O#O","WAY"]`
+    expect ann.get("/puzzles/{id}").json_at("answers.2")
+      == `{"number":2,"direction":"down","answer":"TOY"}`
     expect ann.get("/puzzles").text_at("puzzles.0.title") == "Ring"
     expect bo.get("/puzzles/{id}").status() == 404
     expect bo.get("/puzzles").int_at("puzzles.size") == 0

@@ -2,6 +2,7 @@
 import json { Json }
 import server/http { Created, Reply, Request, Response, SignedIn }
 import server/verbs { Verbs }
+import ./entries { Direction, entries_of }
 import ./grid { Grid, Rows }
 import ./puzzle { Puzzle, Title }
 import ./state { database, Summary, viewer_for }
@@ -35,7 +36,16 @@ fn list(caller: SignedIn<Text>, request: Request, wanted: Wanted) -> Listing {
   })
 }
 
-data Details is Json { id: Text, constructor: Text, submitted_at: Moment, title: Text, grid: Rows }
+data Answer is Json { number: Int, direction: Direction, answer: Text }
+
+data Details is Json {
+  id: Text,
+  constructor: Text,
+  submitted_at: Moment,
+  title: Text,
+  grid: Rows,
+  answers: List<Answer>,
+}
 
 fn show(caller: SignedIn<Text>, request: Request, id: Str) -> Details {
   database.read(request, state => {
@@ -46,6 +56,11 @@ fn show(caller: SignedIn<Text>, request: Request, id: Str) -> Details {
       submitted_at: found.submitted_at,
       title: found.puzzle.title,
       grid: found.puzzle.grid.rows,
+      answers: entries_of(found.puzzle.grid).map(entry => Answer {
+        number: entry.number,
+        direction: entry.direction,
+        answer: entry.answer,
+      }),
     }
   })
 }
