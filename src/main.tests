@@ -5,6 +5,9 @@ import server/access_test { Customer }
 import server/request_search
 import server/scenarios { Reply, TestClient, anonymous, as_user, stored_rows }
 import server/two_worlds
+import ./clues { Clue }
+import ./grid { Rows }
+import ./samples
 
 fn with_server(scenario: fn()) { scenarios.run(main, scenario) }
 
@@ -17,8 +20,16 @@ fn log_in(name: Str) -> TestClient {
     .with_login(anonymous().post("/login", "name={name}&password={name}+password", :form))
 }
 
-fn submit(client: TestClient, title: Str, rows: List<Text>) -> Reply {
-  client.post("/puzzles", json.object().put("title", title).put("grid", rows).finish())
+fn send(client: TestClient, title: Str, rows: [Text], given: [Clue]) -> Reply {
+  client.post(
+    "/puzzles",
+    json.object().put("title", title).put("grid", rows).put("clues", given).finish(),
+  )
+}
+
+// Sends the grid with rightly numbered clues.
+fn submit(client: TestClient, title: Str, rows: Rows) -> Reply {
+  send(client, title, rows, samples.with_grid(rows).clues)
 }
 
 test "a constructor submits a puzzle with their token" with scenarios {
@@ -47,7 +58,7 @@ test "a grid has to be a rectangle of capitals and black squares" with scenarios
     ]
 
     for rows in unreadable {
-      reply = submit(ann, "Ring", rows)
+      reply = send(ann, "Ring", rows, samples.ring().clues)
       expect reply.status() == 400 and reply.text_at("field").starts_with("grid")
     }
 
@@ -77,6 +88,27 @@ test "a grid in two pieces is refused, with a letter that's cut off" with scenar
   })
 }
 
+test "wrongly numbered clues are refused, with the number at fault" with scenarios {
+  with_server(() => {
+    ann = sign_up("ann")
+    given = samples.ring().clues
+    reply = send(ann, "Ring", ["CAT", "O#O", "WAY"], given[..3])
+    expect reply.status() == 422 and reply.text_at("error") == "misnumbered"
+    expect reply.text_at("message") == "3 across has no clue"
+  })
+}
+
+test "a grid with no answers can't get in, with clues or without" with scenarios {
+  with_server(() => {
+    ann = sign_up("ann")
+    for row in ["#", "A"] {
+      expect send(ann, "Empty", [row], []).status() == 400
+      expect send(ann, "Empty", [row], samples.ring().clues).text_at("message")
+        == "the grid has no 1 across"
+    }
+  })
+}
+
 test "a constructor sees their own submissions, and nobody else's" with scenarios {
   with_server(() => {
     (ann, bo) = (sign_up("ann"), sign_up("bo"))
@@ -84,6 +116,7 @@ test "a constructor sees their own submissions, and nobody else's" with scenario
     expect ann.get("/puzzles/{id}").json_at("grid") == `["CAT","O#O","WAY"]`
     expect ann.get("/puzzles/{id}").json_at("answers.2")
       == `{"number":2,"direction":"down","answer":"TOY"}`
+    expect ann.get("/puzzles/{id}").json_at("clues") == json.encode(samples.ring().clues)
     expect ann.get("/puzzles").text_at("puzzles.0.title") == "Ring"
     expect bo.get("/puzzles/{id}").status() == 404
     expect bo.get("/puzzles").int_at("puzzles.size") == 0

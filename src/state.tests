@@ -1,10 +1,9 @@
 // These tests break each rule in `State.rules` on purpose. The routes never do, so nothing else
 // would notice if a rule were weakened or removed.
-import ./grid { Grid }
+import ./samples
 
 fn sent_by(constructor: Str) -> Submission {
-  sent = Puzzle { title: "Ring", grid: Grid { rows: ["CAT", "O#O", "WAY"] } }
-  Submission { constructor, submitted_at: Moment.epoch(), puzzle: sent }
+  Submission { constructor, submitted_at: Moment.epoch(), puzzle: samples.ring() }
 }
 
 // Returns the rule that stops `user_id` from making this edit, starting from a State in which Ann
@@ -31,7 +30,7 @@ test "a submission stays as its constructor sent it" {
 
 test "only a sound puzzle gets in" {
   var lopsided = sent_by("bo")
-  lopsided.puzzle.grid = Grid { rows: ["CAT", "O#O", "WA#"] }
+  lopsided.puzzle = samples.with_grid(["CAT", "O#O", "WA#"])
   expect broken_rule("bo", state => state.submissions.put("new", lopsided))
     == "only a sound puzzle gets in"
 }

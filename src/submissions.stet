@@ -2,6 +2,7 @@
 import json { Json }
 import server/http { Created, Reply, Request, Response, SignedIn }
 import server/verbs { Verbs }
+import ./clues { Clues }
 import ./entries { Direction, entries_of }
 import ./grid { Grid, Rows }
 import ./puzzle { Puzzle, Title }
@@ -13,11 +14,11 @@ pub fn add_routes(edit router: http.Router<Text>) {
   router.read("GET /puzzles/:id", show)
 }
 
-data NewPuzzle is Json { title: Title, grid: Rows }
+data NewPuzzle is Json { title: Title, grid: Rows, clues: Clues }
 data Receipt is Json { id: Text }
 
 fn submit(caller: SignedIn<Text>, request: Request, new: NewPuzzle) -> Response {
-  sent = Puzzle { title: new.title, grid: Grid { rows: new.grid } }
+  sent = Puzzle { title: new.title, grid: Grid { rows: new.grid }, clues: new.clues }
   database.write(request, caller, (state, tx) => {
     Created(Receipt { id: state.submit(edit tx, sent) }).respond()
   })
@@ -44,6 +45,7 @@ data Details is Json {
   submitted_at: Moment,
   title: Text,
   grid: Rows,
+  clues: Clues,
   answers: List<Answer>,
 }
 
@@ -56,6 +58,7 @@ fn show(caller: SignedIn<Text>, request: Request, id: Str) -> Details {
       submitted_at: found.submitted_at,
       title: found.puzzle.title,
       grid: found.puzzle.grid.rows,
+      clues: found.puzzle.clues,
       answers: entries_of(found.puzzle.grid).map(entry => Answer {
         number: entry.number,
         direction: entry.direction,
