@@ -2,20 +2,28 @@
 // themselves.
 part of state
 
+// Whoever joins is a constructor, whose role is 0. The chief is an editor who appoints the others.
+pub const constructor_role = 0
+pub const editor_role = 1
+pub const chief_role = 2
+
 // Who is asking. Only this module can make one, so a handler can't ask as someone else.
-pub check Viewer { id: Text }
+pub check Viewer { id: Text, is_editor: Bool }
 
 pub fn viewer_for(caller: http.SignedIn<Text>) -> Viewer {
-  claim result.id == caller.id
+  claim result.id == caller.id and result.is_editor == (caller.role >= 1)
 
-  Viewer { id: caller.id }
+  Viewer { id: caller.id, is_editor: caller.role >= editor_role }
 }
 
-fn Viewer.may_see(self, submission: Submission) -> Bool { submission.constructor == @id }
+fn Viewer.may_see(self, submission: Submission) -> Bool {
+  @is_editor or submission.constructor == @id
+}
 
-// Someone else's submission gets 404, as if it didn't exist.
+// A constructor gets 404 for someone else's submission, as if it didn't exist.
 pub fn State.submission(self, viewer: Viewer, id: Str) -> Submission {
-  claim succeeds == (@submissions.row(id) is some(row) and row.constructor == viewer.id)
+  claim succeeds
+    == (@submissions.row(id) is some(row) and (viewer.is_editor or row.constructor == viewer.id))
   claim if succeeds { @submissions.row(id) == result }
 
   found = error.found(@submissions.get(id))
@@ -24,17 +32,28 @@ pub fn State.submission(self, viewer: Viewer, id: Str) -> Submission {
 }
 
 // What a list shows of a submission.
-pub data Summary is Json { id: Text, constructor: Text, submitted_at: Moment, title: Text }
+pub data Summary is Json {
+  id: Text,
+  constructor: Text,
+  byline: Text,
+  submitted_at: Moment,
+  title: Text,
+}
 
 fn Viewer.summary(self, id: Str, submission: Submission) -> Summary? {
   if not @may_see(submission) { return none }
-  Submission { constructor, submitted_at, puzzle } = submission
-  Summary { id, constructor, submitted_at, title: puzzle.title }
+  Submission { constructor, byline, submitted_at, puzzle } = submission
+  Summary { id, constructor, byline, submitted_at, title: puzzle.title }
 }
 
 // One page of the submissions that the viewer may see, oldest first.
 pub fn State.list(self, viewer: Viewer, cursor: Str, limit: Int) -> store.Page<Summary> {
-  claim every item in result.items { item.constructor == viewer.id }
+  claim every item in result.items { viewer.is_editor or item.constructor == viewer.id }
+
+  if viewer.is_editor {
+    return @submissions.all()
+      .page(cursor, limit, (id, submission) => viewer.summary(id, submission))
+  }
 
   @submissions
     .all_with_key(it => it.constructor, viewer.id)

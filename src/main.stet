@@ -8,7 +8,7 @@ import server/http
 import server/members
 import server/saved_state
 import ./accounts
-import ./state { database }
+import ./state { chief_role, database, editor_role }
 import ./submissions
 
 fn add_routes(edit router: http.Router<Text>) {
@@ -25,11 +25,12 @@ fn main() {
   system.private_file_modes()  // so that this machine's other users can't read what it saves
   host = settings.host("HOST") else "127.0.0.1"
   port = settings.port("PORT") else 8080
-  http_config = http.Config { max_body: 65_536, logged_params: ["id"] }
+  http_config = http.Config { max_body: 65_536, staff_role: editor_role, logged_params: ["id"] }
 
   // Check the settings first, since opening the data may upgrade it, and that can't be undone.
   http_config.validate(host)
   with saved_state.Store = database.open() {
+    members.add_admin_from_env("CHIEF_NAME", "CHIEF_PASSWORD", database, role: chief_role)
     cores.each(config.core_count(port), _ => {
       http.serve(
         host,

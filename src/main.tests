@@ -9,7 +9,9 @@ import ./clues { Clue }
 import ./grid { Rows }
 import ./samples
 
-fn with_server(scenario: fn()) { scenarios.run(main, scenario) }
+fn with_server(scenario: fn()) {
+  scenarios.run(main, settings: ["CHIEF_NAME=chief", "CHIEF_PASSWORD=chief password"], scenario)
+}
 
 fn sign_up(name: Str) -> TestClient {
   as_user(name).with_login(anonymous().post("/join", "name={name}&password={name}+password", :form))
@@ -18,6 +20,12 @@ fn sign_up(name: Str) -> TestClient {
 fn log_in(name: Str) -> TestClient {
   as_user(name)
     .with_login(anonymous().post("/login", "name={name}&password={name}+password", :form))
+}
+
+fn appoint(name: Str) -> TestClient {
+  editor = sign_up(name)
+  expect log_in("chief").put("/editors/{name}", "").status() == 204
+  editor
 }
 
 fn send(client: TestClient, title: Str, rows: [Text], given: [Clue]) -> Reply {
@@ -123,6 +131,32 @@ test "a constructor sees their own submissions, and nobody else's" with scenario
   })
 }
 
+test "an editor sees every submission, until they're dismissed" with scenarios {
+  with_server(() => {
+    id = submit_ring(sign_up("ann"), "Ring").text_at("id")
+    eve = appoint("eve")
+    expect eve.get("/puzzles/{id}").text_at("byline") == "ann"
+    expect eve.get("/puzzles").text_at("puzzles.0.id") == id
+
+    expect log_in("chief").delete("/editors/eve").status() == 204
+    expect eve.get("/puzzles/{id}").status() == 404
+    expect eve.get("/puzzles").int_at("puzzles.size") == 0
+  })
+}
+
+test "only the chief appoints and dismisses editors" with scenarios {
+  with_server(() => {
+    (ann, eve, chief) = (sign_up("ann"), appoint("eve"), log_in("chief"))
+    for client in [ann, eve] {
+      expect client.put("/editors/ann", "").status() == 403
+      expect client.delete("/editors/eve").status() == 403
+    }
+
+    expect chief.put("/editors/nobody", "").status() == 404
+    expect chief.delete("/editors/chief").status() == 403
+  })
+}
+
 test "a list comes in pages, oldest first" with scenarios {
   with_server(() => {
     ann = sign_up("ann")
@@ -158,7 +192,12 @@ test "whatever fails, an acknowledged puzzle is kept and a retry doesn't save it
 fn set_up_customer(name: Str) -> Customer {
   (constructor, spare) = (sign_up(name), log_in(name))
   _ = submit_ring(constructor, "By {name}")
-  Customer { people: [constructor], leavers: [(spare, spare.new_request("POST", "/logout", ""))] }
+  Customer {
+    people: [constructor],
+    staff: [log_in("chief")],
+    staff_only: ["/editors/*"],
+    leavers: [(spare, spare.new_request("POST", "/logout", ""))],
+  }
 }
 
 test "each route keeps constructors apart" with scenarios {

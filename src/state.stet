@@ -8,8 +8,8 @@ import server/saved_state { Tx }
 import server/store
 import ./puzzle { Puzzle }
 
-// `constructor` is the id of the member who sent it.
-pub data Submission { constructor: Text, submitted_at: Moment, puzzle: Puzzle }
+// `constructor` is the id of the member who sent it, and `byline` is their name.
+pub data Submission { constructor: Text, byline: Text, submitted_at: Moment, puzzle: Puzzle }
 
 data Indexes { constructor: store.Index<Text> }
 
@@ -37,8 +37,7 @@ pub State is saved_state.Stored {
 
     is_as_sent = submissions.all_changes(before.submissions, (_, was, now) => match (was, now) {
       (none, some(added)) => added.constructor == tx.user_id
-      (some(earlier), some(later)) =>
-        later.constructor == earlier.constructor and later.puzzle == earlier.puzzle
+      (some(earlier), some(later)) => later == earlier
       (_, none) => true
     })
 
@@ -60,7 +59,14 @@ pub fn State.submit(edit self, edit tx: Tx, take puzzle: Puzzle) -> Text {
   claim succeeds == puzzle.is_sound()
 
   if puzzle.fault() is some(fault) { fail fault.refusal() }
+  byline = tx.members.get(tx.user_id)?.name else panic("only a member can sign in")
   id = tx.new_id()
-  @submissions.insert(id, Submission { constructor: tx.user_id, submitted_at: tx.now, puzzle })
+  @submissions.insert(id, Submission {
+    constructor: tx.user_id,
+    byline,
+    submitted_at: tx.now,
+    puzzle,
+  })
+
   id
 }

@@ -3,7 +3,12 @@
 import ./samples
 
 fn sent_by(constructor: Str) -> Submission {
-  Submission { constructor, submitted_at: Moment.epoch(), puzzle: samples.ring() }
+  Submission {
+    constructor,
+    byline: constructor,
+    submitted_at: Moment.epoch(),
+    puzzle: samples.ring(),
+  }
 }
 
 // Returns the rule that stops `user_id` from making this edit, starting from a State in which Ann

@@ -42,6 +42,7 @@ data Answer is Json { number: Int, direction: Direction, answer: Text }
 data Details is Json {
   id: Text,
   constructor: Text,
+  byline: Text,
   submitted_at: Moment,
   title: Text,
   grid: Rows,
@@ -55,6 +56,7 @@ fn show(caller: SignedIn<Text>, request: Request, id: Str) -> Details {
     Details {
       id,
       constructor: found.constructor,
+      byline: found.byline,
       submitted_at: found.submitted_at,
       title: found.puzzle.title,
       grid: found.puzzle.grid.rows,
