@@ -1,0 +1,46 @@
+// Helpers for the tests that run the real server on a simulated network, disk and clock.
+import json
+import server/scenarios { Reply, TestClient, anonymous, as_user }
+import ./clues { Clue }
+import ./grid { Rows }
+import ./main
+import ./samples
+
+pub fn with_server(scenario: fn()) {
+  scenarios.run(
+    main.main,
+    settings: ["CHIEF_NAME=chief", "CHIEF_PASSWORD=chief password"],
+    scenario,
+  )
+}
+
+pub fn sign_up(name: Str) -> TestClient {
+  as_user(name).with_login(anonymous().post("/join", "name={name}&password={name}+password", :form))
+}
+
+pub fn logged_in(name: Str) -> TestClient {
+  as_user(name)
+    .with_login(anonymous().post("/login", "name={name}&password={name}+password", :form))
+}
+
+pub fn new_editor(name: Str) -> TestClient {
+  editor = sign_up(name)
+  expect logged_in("chief").put("/editors/{name}", "").status() == 204
+  editor
+}
+
+pub fn send(client: TestClient, title: Str, rows: [Text], given: [Clue]) -> Reply {
+  client.post(
+    "/puzzles",
+    json.object().put("title", title).put("grid", rows).put("clues", given).finish(),
+  )
+}
+
+// Sends the grid with rightly numbered clues.
+pub fn submit_grid(client: TestClient, title: Str, rows: Rows) -> Reply {
+  send(client, title, rows, samples.with_grid(rows).clues)
+}
+
+pub fn submit_ring(client: TestClient, title: Str) -> Reply {
+  submit_grid(client, title, ["CAT", "O#O", "WAY"])
+}

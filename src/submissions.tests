@@ -1,0 +1,121 @@
+import tasks
+import server/scenarios { TestClient, anonymous, stored_rows }
+import ./samples
+import ./scenes { send, sign_up, submit_grid, submit_ring, with_server }
+
+test "a constructor submits a puzzle with their token" with scenarios {
+  with_server(() => {
+    ann = sign_up("ann")
+    expect submit_grid(anonymous(), "Ring", ["CAT", "O#O", "WAY"]).status() == 401
+    expect submit_grid(ann, "Ring", ["CAT", "O#O", "WAY"]).status() == 201
+    expect ann.post("/logout", "").status() == 204
+    expect submit_grid(ann, "Ring", ["CAT", "O#O", "WAY"]).status() == 401
+    expect stored_rows("submissions").size == 1
+  })
+}
+
+test "a grid has to be a rectangle of capitals and black squares" with scenarios {
+  with_server(() => {
+    ann = sign_up("ann")
+    unreadable: List<List<Text>> = [
+      [],
+      [""],
+      ["CAT", "OO", "WAY"],
+      ["cat"],
+      ["C T"],
+      ["CAFÉ"],
+      ["A".repeat(51)],
+      List.filled(51, "A"),
+    ]
+
+    for rows in unreadable {
+      reply = send(ann, "Ring", rows, samples.ring().clues)
+      expect reply.status() == 400 and reply.text_at("field").starts_with("grid")
+    }
+
+    expect submit_grid(ann, " ", ["CAT"]).text_at("field") == "title"
+  })
+}
+
+test "a lopsided grid is refused, with the square at fault" with scenarios {
+  with_server(() => {
+    ann = sign_up("ann")
+    reply = submit_grid(ann, "Lopsided", ["CA#", "O#O", "WAY"])
+    expect reply.status() == 422 and reply.text_at("error") == "not_symmetric"
+    expect reply.text_at("message").ends_with("row 1, column 3")
+    expect ann.get("/puzzles").int_at("puzzles.size") == 0
+  })
+}
+
+test "a grid in two pieces is refused, with a letter that's cut off" with scenarios {
+  with_server(() => {
+    reply = submit_grid(sign_up("ann"), "Split", ["CAT", "###", "DOG"])
+    expect reply.status() == 422 and reply.text_at("error") == "not_connected"
+    expect reply.text_at("message").contains("row 3, column 1")
+  })
+}
+
+test "wrongly numbered clues are refused, with the number at fault" with scenarios {
+  with_server(() => {
+    ann = sign_up("ann")
+    given = samples.ring().clues
+    reply = send(ann, "Ring", ["CAT", "O#O", "WAY"], given[..3])
+    expect reply.status() == 422 and reply.text_at("error") == "misnumbered"
+    expect reply.text_at("message") == "3 across has no clue"
+  })
+}
+
+test "a grid with no answers can't get in, with clues or without" with scenarios {
+  with_server(() => {
+    ann = sign_up("ann")
+    for row in ["#", "A"] {
+      expect send(ann, "Empty", [row], []).status() == 400
+      expect send(ann, "Empty", [row], samples.ring().clues).text_at("message")
+        == "the grid has no 1 across"
+    }
+  })
+}
+
+test "a constructor sees their own submissions, and nobody else's" with scenarios {
+  with_server(() => {
+    (ann, bo) = (sign_up("ann"), sign_up("bo"))
+    id = submit_ring(ann, "Ring").text_at("id")
+    expect ann.get("/puzzles/{id}").json_at("grid") == `["CAT","O#O","WAY"]`
+    expect ann.get("/puzzles/{id}").json_at("answers.2")
+      == `{"number":2,"direction":"down","answer":"TOY"}`
+    expect ann.get("/puzzles/{id}").json_at("clues") == json.encode(samples.ring().clues)
+    expect ann.get("/puzzles").text_at("puzzles.0.title") == "Ring"
+    expect bo.get("/puzzles/{id}").status() == 404
+    expect bo.get("/puzzles").int_at("puzzles.size") == 0
+  })
+}
+
+test "a list comes in pages, oldest first" with scenarios {
+  with_server(() => {
+    ann = sign_up("ann")
+    for title in ["One", "Two", "Three"] { _ = submit_ring(ann, title) }
+    first = ann.get("/puzzles?limit=2")
+    expect first.int_at("puzzles.size") == 2 and first.text_at("puzzles.0.title") == "One"
+    last = ann.get("/puzzles?limit=2&cursor={first.text_at("next")}")
+    expect last.text_at("puzzles.0.title") == "Three" and last.json_at("next") == "null"
+  })
+}
+
+fn submit_with_key(client: TestClient, key: Int) -> scenarios.Reply {
+  submit_ring(client.with_header("idempotency-key", "key-{key}"), "Ring")
+}
+
+test "whatever fails, an acknowledged puzzle is kept and a retry doesn't save it twice"
+    with scenarios {
+  with_server(() => {
+    ann = sign_up("ann")
+    replies = simulate(() => tasks.map_index(2, key => submit_with_key(ann, key)))
+    saved = ann.get("/puzzles")
+    for reply in replies {
+      if reply.end is :status(201) { expect saved.contains(reply.text_at("id")) }
+    }
+
+    for key in 0..2 { expect submit_with_key(ann, key).status() == 201 }
+    expect ann.get("/puzzles").int_at("puzzles.size") == 2
+  })
+}
