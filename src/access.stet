@@ -16,6 +16,10 @@ pub fn viewer_for(caller: http.SignedIn<Text>) -> Viewer {
   Viewer { id: caller.id, is_editor: caller.role >= editor_role }
 }
 
+fn permit_editor(tx: Tx) {
+  if tx.role < editor_role { fail error.forbidden("only an editor may do that") }
+}
+
 fn Viewer.may_see(self, submission: Submission) -> Bool {
   @is_editor or submission.constructor == @id
 }
@@ -38,24 +42,43 @@ pub data Summary is Json {
   byline: Text,
   submitted_at: Moment,
   title: Text,
+  status: Status,
 }
 
 fn Viewer.summary(self, id: Str, submission: Submission) -> Summary? {
   if not @may_see(submission) { return none }
-  Submission { constructor, byline, submitted_at, puzzle } = submission
-  Summary { id, constructor, byline, submitted_at, title: puzzle.title }
+  Submission { constructor, byline, submitted_at, puzzle, .. } = submission
+  Summary {
+    id,
+    constructor,
+    byline,
+    submitted_at,
+    title: puzzle.title,
+    status: submission.status(),
+  }
 }
 
-// One page of the submissions that the viewer may see, oldest first.
-pub fn State.list(self, viewer: Viewer, cursor: Str, limit: Int) -> store.Page<Summary> {
+// One page of the submissions that the viewer may see, oldest first. With no `status` it has all.
+pub fn State.list(
+  self,
+  viewer: Viewer,
+  status: Status?,
+  cursor: Str,
+  limit: Int,
+) -> store.Page<Summary> {
   claim every item in result.items { viewer.is_editor or item.constructor == viewer.id }
 
-  if viewer.is_editor {
-    return @submissions.all()
-      .page(cursor, limit, (id, submission) => viewer.summary(id, submission))
+  if not viewer.is_editor {
+    own = @submissions.all_with_key(it => it.constructor, viewer.id)
+    return own.page(cursor, limit, (id, row) => {
+      if status is none or status == row.status() { viewer.summary(id, row) } else { none }
+    })
   }
 
-  @submissions
-    .all_with_key(it => it.constructor, viewer.id)
-    .page(cursor, limit, (id, submission) => viewer.summary(id, submission))
+  if status is some(wanted) {
+    matching = @submissions.all_with_key(it => it.status, wanted.name)
+    return matching.page(cursor, limit, (id, row) => viewer.summary(id, row))
+  }
+
+  @submissions.all().page(cursor, limit, (id, row) => viewer.summary(id, row))
 }

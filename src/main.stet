@@ -8,12 +8,14 @@ import server/http
 import server/members
 import server/saved_state
 import ./accounts
+import ./editing
 import ./state { chief_role, database, editor_role }
 import ./submissions
 
 fn add_routes(edit router: http.Router<Text>) {
   accounts.add_routes(edit router)
   submissions.add_routes(edit router)
+  editing.add_routes(edit router)
   router.health("/healthz", () => true)
 }
 

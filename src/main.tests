@@ -9,11 +9,14 @@ import ./scenes { logged_in, sign_up, submit_ring, with_server }
 // send that route one here.
 fn set_up_customer(name: Str) -> Customer {
   (constructor, spare) = (sign_up(name), logged_in(name))
-  _ = submit_ring(constructor, "By {name}")
+  chief = logged_in("chief")
+  _ = submit_ring(constructor, "Waiting, by {name}")
+  id = submit_ring(constructor, "Accepted, by {name}").text_at("id")
+  expect chief.post("/puzzles/{id}/accept", "").status() == 204
   Customer {
     people: [constructor],
-    staff: [logged_in("chief")],
-    staff_only: ["/editors/*"],
+    staff: [chief],
+    staff_only: ["/editors/*", "/puzzles/:id/accept"],
     leavers: [(spare, spare.new_request("POST", "/logout", ""))],
   }
 }

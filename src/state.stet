@@ -9,13 +9,26 @@ import server/store
 import ./puzzle { Puzzle }
 
 // `constructor` is the id of the member who sent it, and `byline` is their name.
-pub data Submission { constructor: Text, byline: Text, submitted_at: Moment, puzzle: Puzzle }
+pub data Submission {
+  constructor: Text,
+  byline: Text,
+  submitted_at: Moment,
+  puzzle: Puzzle,
+  is_accepted: Bool = false,
+}
 
-data Indexes { constructor: store.Index<Text> }
+pub type Status = submitted | accepted
+
+pub fn Submission.status(self) -> Status {
+  if @is_accepted { :accepted } else { :submitted }
+}
+
+data Indexes { constructor: store.Index<Text>, status: store.Index<Text> }
 
 Indexes is store.Indexes<Text, Submission> {
   fn add_keys(edit self, _id: Text, submission: Submission) {
     @constructor.add(submission.constructor)
+    @status.add(submission.status().name)
   }
 }
 
@@ -37,7 +50,8 @@ pub State is saved_state.Stored {
 
     is_as_sent = submissions.all_changes(before.submissions, (_, was, now) => match (was, now) {
       (none, some(added)) => added.constructor == tx.user_id
-      (some(earlier), some(later)) => later == earlier
+      (some(earlier), some(later)) => later
+        == Submission { ..earlier, is_accepted: later.is_accepted }
       (_, none) => true
     })
 
@@ -51,6 +65,14 @@ pub State is saved_state.Stored {
 
     kept_sound = tx.keeps_rule("only a sound puzzle gets in", are_sound)
     proved require kept_sound
+
+    is_editor = tx.role >= editor_role
+    are_undecided = submissions.all_changes(before.submissions, (_, was, now) => {
+      was?.is_accepted != true and now?.is_accepted != true
+    })
+
+    kept_to_editors = tx.keeps_rule("only an editor makes decisions", is_editor or are_undecided)
+    proved require kept_to_editors
   }
 }
 
@@ -69,4 +91,12 @@ pub fn State.submit(edit self, edit tx: Tx, take puzzle: Puzzle) -> Text {
   })
 
   id
+}
+
+// Accepting a puzzle again changes nothing.
+pub fn State.accept(edit self, tx: Tx, id: Str) {
+  permit_editor(tx)
+  if not @submissions.update(id, submission => { submission.is_accepted = true }) {
+    fail error.not_found()
+  }
 }

@@ -12,11 +12,12 @@ fn sent_by(constructor: Str) -> Submission {
 }
 
 // Returns the rule that stops `user_id` from making this edit, starting from a State in which Ann
-// has sent the puzzle "ring".
+// has sent the puzzle "ring". Eve is the only editor.
 fn broken_rule(user_id: Str, make_edit: fn(edit State)) -> Text? {
   var before = State {}
   before.submissions.insert("ring", sent_by("ann"))
-  var after = copy before, tx = saved_state.fake_tx(user_id, Moment.epoch())
+  role = if user_id == "eve" { editor_role } else { constructor_role }
+  var after = copy before, tx = saved_state.fake_tx(user_id, Moment.epoch(), role)
   make_edit(edit after)
   saved_state.run_rules(before, after, edit tx)
   tx.broken_rule.map(broken => "{broken}")
@@ -38,4 +39,12 @@ test "only a sound puzzle gets in" {
   lopsided.puzzle = samples.with_grid(["CAT", "O#O", "WA#"])
   expect broken_rule("bo", state => state.submissions.put("new", lopsided))
     == "only a sound puzzle gets in"
+}
+
+test "only an editor makes decisions" {
+  rule = "only an editor makes decisions"
+  accepted = Submission { ..sent_by("ann"), is_accepted: true }
+  expect broken_rule("eve", state => state.submissions.put("ring", accepted)) is none
+  expect broken_rule("ann", state => state.submissions.put("ring", accepted)) == rule
+  expect broken_rule("ann", state => state.submissions.put("new", accepted)) == rule
 }

@@ -6,7 +6,7 @@ import ./clues { Clues }
 import ./entries { Direction, entries_of }
 import ./grid { Grid, Rows }
 import ./puzzle { Puzzle, Title }
-import ./state { database, Summary, viewer_for }
+import ./state { database, Status, Summary, viewer_for }
 
 pub fn add_routes(edit router: http.Router<Text>) {
   router.write("POST /puzzles", submit)
@@ -25,14 +25,14 @@ fn submit(caller: SignedIn<Text>, request: Request, new: NewPuzzle) -> Response 
 }
 
 type PageSize = Int where 1 <= it <= 200
-data Wanted is http.Query { cursor: Text = "", limit: PageSize = 50 }
+data Wanted is http.Query { status: Status?, cursor: Text = "", limit: PageSize = 50 }
 
 data Listing { puzzles: List<Summary>, next: Text? }
 Listing is Json { writes_null = true }
 
 fn list(caller: SignedIn<Text>, request: Request, wanted: Wanted) -> Listing {
   database.read(request, state => {
-    page = state.list(viewer_for(caller), wanted.cursor, wanted.limit)
+    page = state.list(viewer_for(caller), wanted.status, wanted.cursor, wanted.limit)
     Listing { puzzles: page.items, next: page.next }
   })
 }
@@ -45,6 +45,7 @@ data Details is Json {
   byline: Text,
   submitted_at: Moment,
   title: Text,
+  status: Status,
   grid: Rows,
   clues: Clues,
   answers: List<Answer>,
@@ -59,6 +60,7 @@ fn show(caller: SignedIn<Text>, request: Request, id: Str) -> Details {
       byline: found.byline,
       submitted_at: found.submitted_at,
       title: found.puzzle.title,
+      status: found.status(),
       grid: found.puzzle.grid.rows,
       clues: found.puzzle.clues,
       answers: entries_of(found.puzzle.grid).map(entry => Answer {
