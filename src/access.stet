@@ -36,18 +36,21 @@ pub fn State.submission(self, viewer: Viewer, id: Str) -> Submission {
 }
 
 // What a list shows of a submission.
-pub data Summary is Json {
+pub data Summary {
   id: Text,
   constructor: Text,
   byline: Text,
   submitted_at: Moment,
   title: Text,
   status: Status,
+  date: Date?,
 }
+
+pub Summary is Json { writes_null = true }
 
 fn Viewer.summary(self, id: Str, submission: Submission) -> Summary? {
   if not @may_see(submission) { return none }
-  Submission { constructor, byline, submitted_at, puzzle, .. } = submission
+  Submission { constructor, byline, submitted_at, puzzle, date, .. } = submission
   Summary {
     id,
     constructor,
@@ -55,6 +58,7 @@ fn Viewer.summary(self, id: Str, submission: Submission) -> Summary? {
     submitted_at,
     title: puzzle.title,
     status: submission.status(),
+    date,
   }
 }
 
@@ -81,4 +85,18 @@ pub fn State.list(
   }
 
   @submissions.all().page(cursor, limit, (id, row) => viewer.summary(id, row))
+}
+
+// One page of the scheduled puzzles that the viewer may see, in order of date.
+pub fn State.schedule(
+  self,
+  viewer: Viewer,
+  first: Date,
+  cursor: Str,
+  limit: Int,
+) -> store.Page<Summary> {
+  claim every item in result.items { viewer.is_editor or item.constructor == viewer.id }
+
+  dated = @submissions.all_by(it => it.date).from(first)
+  dated.page(cursor, limit, (id, row) => viewer.summary(id, row))
 }

@@ -1,15 +1,36 @@
 // The routes that only editors may use.
+import json { Json }
+import time { Date }
 import server/http { Request, Response, Staff }
 import server/verbs { Verbs }
 import ./state { database }
 
 pub fn add_routes(edit router: http.Router<Text>) {
   router.write("POST /puzzles/:id/accept", accept)
+  router.write("PUT /puzzles/:id/date", schedule)
+  router.write("DELETE /puzzles/:id/date", unschedule)
 }
 
 fn accept(caller: Staff<Text>, request: Request, id: Str) -> Response {
   database.write(request, caller, (state, tx) => {
     state.accept(tx, id)
+    http.empty(204)
+  })
+}
+
+data NewDate is Json { date: Date }
+
+fn schedule(caller: Staff<Text>, request: Request, id: Str, new: NewDate) -> Response {
+  set_date(caller, request, id, new.date)
+}
+
+fn unschedule(caller: Staff<Text>, request: Request, id: Str) -> Response {
+  set_date(caller, request, id, none)
+}
+
+fn set_date(caller: Staff<Text>, request: Request, id: Str, date: Date?) -> Response {
+  database.write(request, caller, (state, tx) => {
+    state.set_date(tx, id, date)
     http.empty(204)
   })
 }

@@ -3,7 +3,7 @@ import server/access_test { Customer }
 import server/request_search
 import server/scenarios { anonymous }
 import server/two_worlds
-import ./scenes { logged_in, sign_up, submit_ring, with_server }
+import ./scenes { logged_in, put_date, sign_up, submit_ring, with_server }
 
 // The next three tests find each route by themselves. If one of them can't make a request work,
 // send that route one here.
@@ -13,10 +13,11 @@ fn set_up_customer(name: Str) -> Customer {
   _ = submit_ring(constructor, "Waiting, by {name}")
   id = submit_ring(constructor, "Accepted, by {name}").text_at("id")
   expect chief.post("/puzzles/{id}/accept", "").status() == 204
+  expect put_date(chief, id, "2027-06-01").status() == 204
   Customer {
     people: [constructor],
     staff: [chief],
-    staff_only: ["/editors/*", "/puzzles/:id/accept"],
+    staff_only: ["/editors/*", "/puzzles/:id/accept", "/puzzles/:id/date"],
     leavers: [(spare, spare.new_request("POST", "/logout", ""))],
   }
 }

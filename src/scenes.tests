@@ -44,3 +44,15 @@ pub fn submit_grid(client: TestClient, title: Str, rows: Rows) -> Reply {
 pub fn submit_ring(client: TestClient, title: Str) -> Reply {
   submit_grid(client, title, ["CAT", "O#O", "WAY"])
 }
+
+// Has the editor submit the grid and accept it, and returns its id.
+pub fn accepted(editor: TestClient, title: Str, rows: Rows) -> Text {
+  id = submit_grid(editor, title, rows).text_at("id")
+  expect editor.post("/puzzles/{id}/accept", "").status() == 204
+  id
+}
+
+// Every scene begins on 2027-03-01.
+pub fn put_date(client: TestClient, id: Str, date: Str) -> Reply {
+  client.put("/puzzles/{id}/date", json.object().put("date", date).finish())
+}

@@ -1,8 +1,9 @@
 // The stored data, and the rules that every change to it follows. access.stet says who may see it.
-part access
+part access, schedule
 
 import error
 import json { Json }
+import time { Date }
 import server/http
 import server/saved_state { Tx }
 import server/store
@@ -15,20 +16,22 @@ pub data Submission {
   submitted_at: Moment,
   puzzle: Puzzle,
   is_accepted: Bool = false,
-}
+  date: Date? = none,
+} where is_accepted or date is none
 
-pub type Status = submitted | accepted
+pub type Status = submitted | accepted | scheduled
 
 pub fn Submission.status(self) -> Status {
-  if @is_accepted { :accepted } else { :submitted }
+  if @date is not none { :scheduled } else if @is_accepted { :accepted } else { :submitted }
 }
 
-data Indexes { constructor: store.Index<Text>, status: store.Index<Text> }
+data Indexes { constructor: store.Index<Text>, status: store.Index<Text>, date: store.Index<Date> }
 
 Indexes is store.Indexes<Text, Submission> {
   fn add_keys(edit self, _id: Text, submission: Submission) {
     @constructor.add(submission.constructor)
     @status.add(submission.status().name)
+    if submission.date is some(date) { @date.add(date) }
   }
 }
 
@@ -51,7 +54,7 @@ pub State is saved_state.Stored {
     is_as_sent = submissions.all_changes(before.submissions, (_, was, now) => match (was, now) {
       (none, some(added)) => added.constructor == tx.user_id
       (some(earlier), some(later)) => later
-        == Submission { ..earlier, is_accepted: later.is_accepted }
+        == Submission { ..earlier, is_accepted: later.is_accepted, date: later.date }
       (_, none) => true
     })
 
@@ -73,6 +76,16 @@ pub State is saved_state.Stored {
 
     kept_to_editors = tx.keeps_rule("only an editor makes decisions", is_editor or are_undecided)
     proved require kept_to_editors
+
+    is_history_kept = submissions.all_changes(before.submissions, (_, was, now) => {
+      (old_date, new_date) = (was?.date, now?.date)
+      old_date == new_date
+        or ((not (old_date is some(ran) and ran <= today(tx)))
+          and (not (new_date is some(given) and given < today(tx))))
+    })
+
+    kept_history = tx.keeps_rule("what has run can't be changed or added to", is_history_kept)
+    proved require kept_history
   }
 }
 

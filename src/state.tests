@@ -11,11 +11,20 @@ fn sent_by(constructor: Str) -> Submission {
   }
 }
 
+// The rules are tried on day 0.
+fn day(number: Int) -> Date { time.date(Moment.epoch() + 24h * number) }
+
+fn dated(day_number: Int) -> Submission {
+  Submission { ..sent_by("ann"), is_accepted: true, date: day(day_number) }
+}
+
 // Returns the rule that stops `user_id` from making this edit, starting from a State in which Ann
-// has sent the puzzle "ring". Eve is the only editor.
+// has sent the puzzles "ring", "today" and "tomorrow". Eve is the only editor.
 fn broken_rule(user_id: Str, make_edit: fn(edit State)) -> Text? {
   var before = State {}
   before.submissions.insert("ring", sent_by("ann"))
+  before.submissions.insert("today", dated(0))
+  before.submissions.insert("tomorrow", dated(1))
   role = if user_id == "eve" { editor_role } else { constructor_role }
   var after = copy before, tx = saved_state.fake_tx(user_id, Moment.epoch(), role)
   make_edit(edit after)
@@ -47,4 +56,13 @@ test "only an editor makes decisions" {
   expect broken_rule("eve", state => state.submissions.put("ring", accepted)) is none
   expect broken_rule("ann", state => state.submissions.put("ring", accepted)) == rule
   expect broken_rule("ann", state => state.submissions.put("new", accepted)) == rule
+  expect broken_rule("ann", state => state.submissions.put("tomorrow", dated(2))) == rule
+}
+
+test "what has run can't be changed or added to" {
+  rule = "what has run can't be changed or added to"
+  expect broken_rule("eve", state => state.submissions.put("tomorrow", dated(0))) is none
+  expect broken_rule("eve", state => state.submissions.put("tomorrow", dated(-1))) == rule
+  expect broken_rule("eve", state => state.submissions.put("today", dated(1))) == rule
+  expect broken_rule("eve", state => state.submissions.remove("today")) == rule
 }

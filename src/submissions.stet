@@ -1,5 +1,6 @@
 // The routes for sending puzzles in and reading them.
 import json { Json }
+import time { Date }
 import server/http { Created, Reply, Request, Response, SignedIn }
 import server/verbs { Verbs }
 import ./clues { Clues }
@@ -12,6 +13,7 @@ pub fn add_routes(edit router: http.Router<Text>) {
   router.write("POST /puzzles", submit)
   router.read("GET /puzzles", list)
   router.read("GET /puzzles/:id", show)
+  router.read("GET /schedule", show_schedule)
 }
 
 data NewPuzzle is Json { title: Title, grid: Rows, clues: Clues }
@@ -37,19 +39,32 @@ fn list(caller: SignedIn<Text>, request: Request, wanted: Wanted) -> Listing {
   })
 }
 
+data Period is http.Query { from: Date?, cursor: Text = "", limit: PageSize = 50 }
+
+fn show_schedule(caller: SignedIn<Text>, request: Request, period: Period) -> Listing {
+  first = period.from else time.date(Clock.now())
+  database.read(request, state => {
+    page = state.schedule(viewer_for(caller), first, period.cursor, period.limit)
+    Listing { puzzles: page.items, next: page.next }
+  })
+}
+
 data Answer is Json { number: Int, direction: Direction, answer: Text }
 
-data Details is Json {
+data Details {
   id: Text,
   constructor: Text,
   byline: Text,
   submitted_at: Moment,
   title: Text,
   status: Status,
+  date: Date?,
   grid: Rows,
   clues: Clues,
   answers: List<Answer>,
 }
+
+Details is Json { writes_null = true }
 
 fn show(caller: SignedIn<Text>, request: Request, id: Str) -> Details {
   database.read(request, state => {
@@ -61,6 +76,7 @@ fn show(caller: SignedIn<Text>, request: Request, id: Str) -> Details {
       submitted_at: found.submitted_at,
       title: found.puzzle.title,
       status: found.status(),
+      date: found.date,
       grid: found.puzzle.grid.rows,
       clues: found.puzzle.clues,
       answers: entries_of(found.puzzle.grid).map(entry => Answer {
