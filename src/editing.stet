@@ -3,7 +3,7 @@ import json { Json }
 import time { Date }
 import server/http { Request, Response, Staff }
 import server/verbs { Verbs }
-import ./state { database }
+import ./state { Clash, Clashing, database }
 
 pub fn add_routes(edit router: http.Router<Text>) {
   router.write("POST /puzzles/:id/accept", accept)
@@ -30,7 +30,26 @@ fn unschedule(caller: Staff<Text>, request: Request, id: Str) -> Response {
 
 fn set_date(caller: Staff<Text>, request: Request, id: Str, date: Date?) -> Response {
   database.write(request, caller, (state, tx) => {
-    state.set_date(tx, id, date)
+    state.set_date(tx, id, date) catch Clashing(found) { return refusal(found) }
     http.empty(204)
   })
+}
+
+data Refusal is Json { error: Text, message: Text, puzzle: Text, clashes: List<Clash> }
+
+// It has the same `error` and `message` fields as every other refusal.
+fn refusal(found: Clashing) -> Response {
+  first = found.clashes[0]
+  message = if first.puzzle == found.puzzle {
+    "{first.answer} is in {first.title} twice"
+  } else {
+    "{first.answer} would be within ninety days of its run in {first.title} on {first.date}"
+  }
+
+  http.json(409, json.encode(Refusal {
+    error: "clash",
+    message,
+    puzzle: found.puzzle,
+    clashes: found.clashes,
+  }))
 }

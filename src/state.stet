@@ -1,5 +1,5 @@
 // The stored data, and the rules that every change to it follows. access.stet says who may see it.
-part access, schedule
+part access, clashes, schedule
 
 import error
 import json { Json }
@@ -7,6 +7,8 @@ import time { Date }
 import server/http
 import server/saved_state { Tx }
 import server/store
+import ./answers { answers_of, has_answer, has_answer_twice }
+import ./grid { Grid }
 import ./puzzle { Puzzle }
 
 // `constructor` is the id of the member who sent it, and `byline` is their name.
@@ -25,19 +27,38 @@ pub fn Submission.status(self) -> Status {
   if @date is not none { :scheduled } else if @is_accepted { :accepted } else { :submitted }
 }
 
-data Indexes { constructor: store.Index<Text>, status: store.Index<Text>, date: store.Index<Date> }
+data Indexes {
+  constructor: store.Index<Text>,
+  status: store.Index<Text>,
+  date: store.Index<Date>,
+  // short ones too, since editors may come to count them as long
+  scheduled_answer: store.Index<Text>,
+}
 
 Indexes is store.Indexes<Text, Submission> {
   fn add_keys(edit self, _id: Text, submission: Submission) {
+    claim every answer: Text {
+      @scheduled_answer.has(answer)
+        == ((old @scheduled_answer).has(answer)
+          or (submission.date is not none and has_answer(submission.puzzle.grid, answer)))
+    }
+
     @constructor.add(submission.constructor)
     @status.add(submission.status().name)
-    if submission.date is some(date) { @date.add(date) }
+    if submission.date is some(date) {
+      @date.add(date)
+      for answer, _ in answers_of(submission.puzzle.grid) { @scheduled_answer.add(answer) }
+    }
   }
 }
+
+pub type AnswerSize = Int where it >= 2
 
 // The table is private, so a handler can only reach a row through this module's methods.
 pub type State {
   submissions: store.Table<Text, Submission, store.InMemory, Indexes> = store.Table(),
+  // An answer with at least this many letters is long.
+  pub readonly long_answer_size: AnswerSize = 8,
 }
 
 pub State is store.Tables
@@ -49,7 +70,7 @@ pub State is saved_state.Stored {
 
   // This runs after every change. If a rule is broken, nothing is saved.
   fn rules(before: State, after: State, edit tx: Tx) {
-    State { submissions } = after
+    State { submissions, long_answer_size: _ } = after
 
     is_as_sent = submissions.all_changes(before.submissions, (_, was, now) => match (was, now) {
       (none, some(added)) => added.constructor == tx.user_id
@@ -86,6 +107,23 @@ pub State is saved_state.Stored {
 
     kept_history = tx.keeps_rule("what has run can't be changed or added to", is_history_kept)
     proved require kept_history
+
+    are_dates_clear = submissions.all_changes(before.submissions, (id, was, now) => {
+      if now is some(row) and row.date is some(date) and was?.date != date {
+        after.clashes(id, row.puzzle, date).is_empty()
+      } else {
+        true
+      }
+    })
+
+    kept_dates_clear =
+      tx.keeps_rule("no puzzle is given a date on which it clashes", are_dates_clear)
+    proved require kept_dates_clear
+
+    // Only the tests that break a rule on purpose skip this.
+    if not tx.skips_proof {
+      proved require adds_no_repeat(before, after)
+    }
   }
 }
 

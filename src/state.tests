@@ -66,3 +66,19 @@ test "what has run can't be changed or added to" {
   expect broken_rule("eve", state => state.submissions.put("today", dated(1))) == rule
   expect broken_rule("eve", state => state.submissions.remove("today")) == rule
 }
+
+test "no puzzle is given a date on which it clashes" {
+  rule = "no puzzle is given a date on which it clashes"
+  long = samples.with_grid(["EIGHTEEN"])
+  for (second_day, broken) in [(100, some(rule)), (101, none)] {
+    expect broken_rule("eve", state => {
+      for number in [10, second_day] {
+        state.submissions.put("on {number}", Submission {
+          ..dated(number),
+          constructor: "eve",
+          puzzle: long,
+        })
+      }
+    }) == broken
+  }
+}

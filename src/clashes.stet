@@ -1,0 +1,128 @@
+// The rule that a long answer never runs twice within ninety days.
+part of state
+
+const clash_days = 90
+
+// A long answer, and the puzzle that also has it. That's the puzzle being scheduled itself, if its
+// own grid has the answer twice.
+pub data Clash is Json { answer: Text, puzzle: Text, title: Text, date: Date }
+
+// Whether `answer` would run twice within ninety days, in the puzzles `id` and `other_id`, if the
+// first had this grid and ran on this date.
+spec fn State.would_clash(
+  self,
+  id: Text,
+  grid: Grid,
+  date: Date,
+  answer: Text,
+  other_id: Text,
+) -> Bool {
+  answer.size >= @long_answer_size
+    and has_answer(grid, answer)
+    and if other_id == id {
+      has_answer_twice(grid, answer)
+    } else {
+      @runs_near(other_id, answer, date)
+    }
+}
+
+spec fn State.runs_near(self, id: Text, answer: Text, date: Date) -> Bool {
+  @submissions.row(id) is some(row)
+    and row.date is some(its_date)
+    and -90 <= time.days_between(date, its_date) <= 90
+    and has_answer(row.puzzle.grid, answer)
+}
+
+spec fn is_named(listed: [Clash], answer: Text, id: Text) -> Bool {
+  any clash in listed { clash.answer == answer and clash.puzzle == id }
+}
+
+spec fn State.are_all_clashes(self, listed: [Clash], id: Text, grid: Grid, date: Date) -> Bool {
+  every answer: Text {
+    every other_id: Text {
+      is_named(listed, answer, other_id) == @would_clash(id, grid, date, answer, other_id)
+    }
+  }
+}
+
+// Returns every clash that the puzzle would have on that date. Its present date, if it has one,
+// doesn't count against it.
+fn State.clashes(self, id: Text, puzzle: Puzzle, date: Date) -> List<Clash> {
+  claim @are_all_clashes(result, id, puzzle.grid, date)
+  claim every clash in result { @would_clash(id, puzzle.grid, date, clash.answer, clash.puzzle) }
+
+  var found = List<Clash>()
+  in_grid = answers_of(puzzle.grid)
+  for answer, is_repeated in in_grid {
+    invariant every seen: Text {
+      every other_id: Text {
+        is_named(found, seen, other_id)
+          == (not _rest.has(seen) and @would_clash(id, puzzle.grid, date, seen, other_id))
+      }
+    }
+
+    if answer.size < @long_answer_size { continue }
+    if is_repeated {
+      found.push(Clash { answer, puzzle: id, title: puzzle.title, date })
+    }
+
+    found.append(@other_runs(id, answer, date))
+  }
+
+  found
+}
+
+// The other puzzles that run `answer` within ninety days of `date`, before or after it.
+fn State.other_runs(self, id: Text, answer: Text, date: Date) -> List<Clash> {
+  claim every clash in result { clash.answer == answer }
+  claim every other_id: Text {
+    is_named(result, answer, other_id) == (other_id != id and @runs_near(other_id, answer, date))
+  }
+
+  var found = List<Clash>()
+  sharing = @submissions.all_with_key(it => it.scheduled_answer, answer).keys()
+  for done, other_id in sharing {
+    invariant every seen: Text {
+      is_named(found, answer, seen)
+        == (sharing[..done].has(seen) and seen != id and @runs_near(seen, answer, date))
+    }
+
+    if other_id == id { continue }
+    other = @submissions.get(other_id) else panic("an index only has saved rows")
+    other_date = other.date else panic("that index only has scheduled puzzles")
+    if time.days_between(date, other_date).abs() <= clash_days {
+      found.push(Clash { answer, puzzle: other_id, title: other.puzzle.title, date: other_date })
+    }
+  }
+
+  found
+}
+
+// ## The harm that the rule is there to prevent
+// This describes the schedule as a solver would meet it, without the search above.
+
+// Whether a long answer is on the schedule twice, in `first_id` and then in `second_id`, with at
+// most ninety days between.
+spec fn State.runs_twice(self, answer: Text, first_id: Text, second_id: Text) -> Bool {
+  first = @submissions.row(first_id) else return false
+  second = @submissions.row(second_id) else return false
+  first_date = first.date else return false
+  second_date = second.date else return false
+  answer.size >= @long_answer_size
+    and 0 <= second_date.day_number() - first_date.day_number() <= 90
+    and has_answer(first.puzzle.grid, answer)
+    and has_answer(second.puzzle.grid, answer)
+    and (first_id != second_id or has_answer_twice(first.puzzle.grid, answer))
+}
+
+spec fn adds_no_repeat(before: State, after: State) -> Bool {
+  every answer: Text {
+    every first_id: Text {
+      every second_id: Text {
+        if after.runs_twice(answer, first_id, second_id) {
+          before.runs_twice(answer, first_id, second_id)
+        }
+      }
+    }
+  }
+}
