@@ -7,6 +7,9 @@ const clash_days = 90
 // own grid has the answer twice.
 pub data Clash is Json { answer: Text, puzzle: Text, title: Text, date: Date }
 
+// A refusal because of these clashes, which `puzzle` would have.
+pub data Clashing { puzzle: Text, clashes: List<Clash> }
+
 // Whether `answer` would run twice within ninety days, in the puzzles `id` and `other_id`, if the
 // first had this grid and ran on this date.
 spec fn State.would_clash(
@@ -49,7 +52,9 @@ spec fn State.are_all_clashes(self, listed: [Clash], id: Text, grid: Grid, date:
 // doesn't count against it.
 fn State.clashes(self, id: Text, puzzle: Puzzle, date: Date) -> List<Clash> {
   claim @are_all_clashes(result, id, puzzle.grid, date)
-  claim every clash in result { @would_clash(id, puzzle.grid, date, clash.answer, clash.puzzle) }
+  claim every clash in result {
+    @would_clash(id, puzzle.grid, date, clash.answer, clash.puzzle)
+  }
 
   var found = List<Clash>()
   in_grid = answers_of(puzzle.grid)
@@ -98,6 +103,39 @@ fn State.other_runs(self, id: Text, answer: Text, date: Date) -> List<Clash> {
   found
 }
 
+// Returns the clashes of one puzzle that's scheduled after `last_run`, if any such puzzle has some.
+fn State.upcoming_clashes(self, last_run: Date) -> Clashing? {
+  claim (result is none) == every id: Text { not @has_upcoming_clash(id, last_run) }
+  claim if result is some(found) {
+    @submissions.row(found.puzzle) is some(row)
+      and row.date is some(date)
+      and not found.clashes.is_empty()
+      and @are_all_clashes(found.clashes, found.puzzle, row.puzzle.grid, date)
+  }
+
+  scheduled = @submissions.all_with_key(it => it.status, Status.scheduled.name).keys()
+  for done, id in scheduled {
+    invariant every seen in scheduled[..done] { not @has_upcoming_clash(seen, last_run) }
+
+    submission = @submissions.get(id) else panic("an index only has saved rows")
+    if submission.date is some(date) and date > last_run {
+      clashes = @clashes(id, submission.puzzle, date)
+      if not clashes.is_empty() { return Clashing { puzzle: id, clashes } }
+    }
+  }
+
+  none
+}
+
+spec fn State.has_upcoming_clash(self, id: Text, last_run: Date) -> Bool {
+  @submissions.row(id) is some(row)
+    and row.date is some(date)
+    and date > last_run
+    and any answer: Text {
+      any other_id: Text { @would_clash(id, row.puzzle.grid, date, answer, other_id) }
+    }
+}
+
 // ## The harm that the rule is there to prevent
 // This describes the schedule as a solver would meet it, without the search above.
 
@@ -115,12 +153,16 @@ spec fn State.runs_twice(self, answer: Text, first_id: Text, second_id: Text) ->
     and (first_id != second_id or has_answer_twice(first.puzzle.grid, answer))
 }
 
-spec fn adds_no_repeat(before: State, after: State) -> Bool {
+// Counting shorter answers as long may turn up a repeat in the past, which nobody can mend.
+spec fn adds_no_repeat(before: State, after: State, last_run: Date) -> Bool {
   every answer: Text {
     every first_id: Text {
       every second_id: Text {
         if after.runs_twice(answer, first_id, second_id) {
           before.runs_twice(answer, first_id, second_id)
+            or (after.long_answer_size < before.long_answer_size
+              and before.submissions.row(second_id)?.date is some(date)
+              and date <= last_run)
         }
       }
     }

@@ -3,12 +3,14 @@ import json { Json }
 import time { Date }
 import server/http { Request, Response, Staff }
 import server/verbs { Verbs }
-import ./state { Clash, Clashing, database }
+import ./state { AnswerSize, Clash, Clashing, database }
 
 pub fn add_routes(edit router: http.Router<Text>) {
   router.write("POST /puzzles/:id/accept", accept)
   router.write("PUT /puzzles/:id/date", schedule)
   router.write("DELETE /puzzles/:id/date", unschedule)
+  router.read("GET /long-answers", show_long_answers)
+  router.write("PUT /long-answers", set_long_answers)
 }
 
 fn accept(caller: Staff<Text>, request: Request, id: Str) -> Response {
@@ -31,6 +33,19 @@ fn unschedule(caller: Staff<Text>, request: Request, id: Str) -> Response {
 fn set_date(caller: Staff<Text>, request: Request, id: Str, date: Date?) -> Response {
   database.write(request, caller, (state, tx) => {
     state.set_date(tx, id, date) catch Clashing(found) { return refusal(found) }
+    http.empty(204)
+  })
+}
+
+data LongAnswers is Json { min_letters: AnswerSize }
+
+fn show_long_answers(_: Staff<Text>) -> LongAnswers {
+  LongAnswers { min_letters: database.state().long_answer_size }
+}
+
+fn set_long_answers(caller: Staff<Text>, request: Request, new: LongAnswers) -> Response {
+  database.write(request, caller, (state, tx) => {
+    state.set_long_answer_size(tx, new.min_letters) catch Clashing(found) { return refusal(found) }
     http.empty(204)
   })
 }

@@ -1,5 +1,5 @@
 import tasks
-import server/scenarios { day, kill, move_clock, start }
+import server/scenarios { Reply, TestClient, day, kill, move_clock, start }
 import ./scenes { accepted, put_date, new_editor, sign_up, submit_ring, with_server }
 
 test "an editor accepts a puzzle, and its constructor can't" with scenarios {
@@ -195,5 +195,60 @@ test "whatever fails, two editors can't move the same answer together" with scen
     for i, reply in replies {
       if reply.end is :status(204) { expect have_moved[i] }
     }
+  })
+}
+
+// ## How many letters count as long
+
+fn set_long(client: TestClient, letters: Int) -> Reply {
+  client.put("/long-answers", json.object().put("min_letters", letters).finish())
+}
+
+test "editors set how many letters count as long" with scenarios {
+  with_server(() => {
+    (ann, eve) = (sign_up("ann"), new_editor("eve"))
+    expect eve.get("/long-answers").int_at("min_letters") == 8
+    expect set_long(ann, 5).status() == 403 and set_long(eve, 1).status() == 400
+    expect set_long(eve, 5).status() == 204
+    expect eve.get("/long-answers").int_at("min_letters") == 5
+
+    _ = put_date(eve, accepted(eve, "First", ["SEVEN"]), "2027-04-01")
+    second = accepted(eve, "Second", ["SEVEN"])
+    expect put_date(eve, second, "2027-04-02").text_at("clashes.0.answer") == "SEVEN"
+    expect set_long(eve, 6).status() == 204
+    expect put_date(eve, second, "2027-04-02").status() == 204
+  })
+}
+
+test "a smaller size is refused while an upcoming puzzle would clash" with scenarios {
+  with_server(() => {
+    eve = new_editor("eve")
+    (first, second) = (accepted(eve, "First", ["SEVEN"]), accepted(eve, "Second", ["SEVEN"]))
+    _ = put_date(eve, first, "2027-03-01")
+    _ = put_date(eve, second, "2027-03-02")
+    refused = set_long(eve, 5)
+    expect refused.status() == 409 and refused.text_at("puzzle") == second
+    expect refused.text_at("clashes.0.answer") == "SEVEN"
+      and refused.text_at("clashes.0.puzzle") == first
+    expect eve.get("/long-answers").int_at("min_letters") == 8
+
+    // Both have run now, so the repeat can't be helped, but they still count against a third.
+    move_clock(day)
+    expect set_long(eve, 5).status() == 204
+    expect put_date(eve, accepted(eve, "Third", ["SEVEN"]), "2027-03-02").int_at("clashes.size")
+      == 2
+  })
+}
+
+test "a smaller size and a date that it rules out can't both get in at once" with scenarios {
+  with_server(() => {
+    (eve, fay) = (new_editor("eve"), new_editor("fay"))
+    _ = put_date(eve, accepted(eve, "First", ["SEVEN"]), "2027-04-01")
+    second = accepted(eve, "Second", ["SEVEN"])
+    statuses = simulate(only: [], () => tasks.map_index(2, i => {
+      if i == 0 { set_long(eve, 5).status() } else { put_date(fay, second, "2027-04-02").status() }
+    }))
+
+    expect statuses.has(204) and statuses.has(409)
   })
 }

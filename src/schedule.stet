@@ -1,13 +1,10 @@
-// Giving puzzles their publication dates.
+// Giving puzzles their publication dates, and saying which answers count as long.
 part of state
 
 // A puzzle runs at the start of its date in UTC.
 fn today(tx: Tx) -> Date { time.date(tx.now) }
 
 fn Submission.has_run(self, by_date: Date) -> Bool { @date is some(date) and date <= by_date }
-
-// A refusal because of these clashes, which `puzzle` would have.
-pub data Clashing { puzzle: Text, clashes: List<Clash> }
 
 // Gives an accepted puzzle a date or moves it to another, or with none takes it off the schedule.
 pub fn State.set_date(edit self, tx: Tx, id: Text, date: Date?) {
@@ -50,4 +47,24 @@ pub fn State.set_date(edit self, tx: Tx, id: Text, date: Date?) {
   }
 
   @submissions.put(id, Submission { ..current, date })
+}
+
+// It's refused just when a puzzle that hasn't run yet would then have a clash.
+pub fn State.set_long_answer_size(edit self, tx: Tx, size: AnswerSize) {
+  claim if succeeds {
+    @long_answer_size == size
+  } else {
+    @long_answer_size == old @long_answer_size
+  }
+
+  claim if tx.role >= editor_role {
+    succeeds == every id: Text {
+      not State { ..old self, long_answer_size: size }.has_upcoming_clash(id, today(tx))
+    }
+  }
+
+  permit_editor(tx)
+  proposed = State { submissions: copy @submissions, long_answer_size: size }
+  if proposed.upcoming_clashes(today(tx)) is some(found) { fail found }
+  @long_answer_size = size
 }

@@ -43,6 +43,8 @@ Indexes is store.Indexes<Text, Submission> {
           or (submission.date is not none and has_answer(submission.puzzle.grid, answer)))
     }
 
+    claim if submission.date is not none { @status.has(Status.scheduled.name) }
+
     @constructor.add(submission.constructor)
     @status.add(submission.status().name)
     if submission.date is some(date) {
@@ -70,7 +72,7 @@ pub State is saved_state.Stored {
 
   // This runs after every change. If a rule is broken, nothing is saved.
   fn rules(before: State, after: State, edit tx: Tx) {
-    State { submissions, long_answer_size: _ } = after
+    State { submissions, long_answer_size } = after
 
     is_as_sent = submissions.all_changes(before.submissions, (_, was, now) => match (was, now) {
       (none, some(added)) => added.constructor == tx.user_id
@@ -90,12 +92,16 @@ pub State is saved_state.Stored {
     kept_sound = tx.keeps_rule("only a sound puzzle gets in", are_sound)
     proved require kept_sound
 
+    is_size_unchanged = long_answer_size == before.long_answer_size
     is_editor = tx.role >= editor_role
     are_undecided = submissions.all_changes(before.submissions, (_, was, now) => {
       was?.is_accepted != true and now?.is_accepted != true
     })
 
-    kept_to_editors = tx.keeps_rule("only an editor makes decisions", is_editor or are_undecided)
+    kept_to_editors = tx.keeps_rule(
+      "only an editor makes decisions",
+      is_editor or (are_undecided and is_size_unchanged),
+    )
     proved require kept_to_editors
 
     is_history_kept = submissions.all_changes(before.submissions, (_, was, now) => {
@@ -120,9 +126,14 @@ pub State is saved_state.Stored {
       tx.keeps_rule("no puzzle is given a date on which it clashes", are_dates_clear)
     proved require kept_dates_clear
 
+    is_size_clear = is_size_unchanged or after.upcoming_clashes(today(tx)) is none
+    kept_size_clear =
+      tx.keeps_rule("a new size leaves no upcoming puzzle with a clash", is_size_clear)
+    proved require kept_size_clear
+
     // Only the tests that break a rule on purpose skip this.
     if not tx.skips_proof {
-      proved require adds_no_repeat(before, after)
+      proved require adds_no_repeat(before, after, today(tx))
     }
   }
 }

@@ -57,6 +57,7 @@ test "only an editor makes decisions" {
   expect broken_rule("ann", state => state.submissions.put("ring", accepted)) == rule
   expect broken_rule("ann", state => state.submissions.put("new", accepted)) == rule
   expect broken_rule("ann", state => state.submissions.put("tomorrow", dated(2))) == rule
+  expect broken_rule("ann", state => { state.long_answer_size = 9 }) == rule
 }
 
 test "what has run can't be changed or added to" {
@@ -81,4 +82,10 @@ test "no puzzle is given a date on which it clashes" {
       }
     }) == broken
   }
+}
+
+test "a new size leaves no upcoming puzzle with a clash" {
+  expect broken_rule("eve", state => { state.long_answer_size = 4 }) is none
+  expect broken_rule("eve", state => { state.long_answer_size = 3 })
+    == "a new size leaves no upcoming puzzle with a clash"
 }
