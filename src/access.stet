@@ -16,6 +16,9 @@ pub fn viewer_for(caller: http.SignedIn<Text>) -> Viewer {
   Viewer { id: caller.id, is_editor: caller.role >= editor_role }
 }
 
+// Who a change is made for.
+fn writer_for(tx: Tx) -> Viewer { Viewer { id: tx.user_id, is_editor: tx.role >= editor_role } }
+
 fn permit_editor(tx: Tx) {
   if tx.role < editor_role { fail error.forbidden("only an editor may do that") }
 }

@@ -29,6 +29,7 @@ pub fn Submission.status(self) -> Status {
 
 data Indexes {
   constructor: store.Index<Text>,
+  waiting: store.Index<Text>,  // by constructor, until it's accepted
   status: store.Index<Text>,
   date: store.Index<Date>,
   // short ones too, since editors may come to count them as long
@@ -46,6 +47,7 @@ Indexes is store.Indexes<Text, Submission> {
     claim if submission.date is not none { @status.has(Status.scheduled.name) }
 
     @constructor.add(submission.constructor)
+    if not submission.is_accepted { @waiting.add(submission.constructor) }
     @status.add(submission.status().name)
     if submission.date is some(date) {
       @date.add(date)
@@ -65,6 +67,8 @@ pub type State {
 
 pub State is store.Tables
 
+const max_waiting = 100
+
 pub const database = saved_state.Database<State>.new()
 
 pub State is saved_state.Stored {
@@ -78,7 +82,8 @@ pub State is saved_state.Stored {
       (none, some(added)) => added.constructor == tx.user_id
       (some(earlier), some(later)) => later
         == Submission { ..earlier, is_accepted: later.is_accepted, date: later.date }
-      (_, none) => true
+      (some(withdrawn), none) => withdrawn.constructor == tx.user_id
+      (none, none) => true
     })
 
     kept_as_sent = tx.keeps_rule("a submission stays as its constructor sent it", is_as_sent)
@@ -131,6 +136,14 @@ pub State is saved_state.Stored {
       tx.keeps_rule("a new size leaves no upcoming puzzle with a clash", is_size_clear)
     proved require kept_size_clear
 
+    // Anyone can join, so this limits how much one stranger can store. A request may break it.
+    within_quota = submissions.count_by(it => it.waiting, tx.user_id) <= max_waiting
+    tx.guard_rule(
+      "a constructor has a limited number of puzzles waiting",
+      within_quota,
+      message: "You have too many puzzles waiting. Withdraw one first.",
+    )
+
     // Only the tests that break a rule on purpose skip this.
     if not tx.skips_proof {
       proved require adds_no_repeat(before, after, today(tx))
@@ -153,6 +166,20 @@ pub fn State.submit(edit self, edit tx: Tx, take puzzle: Puzzle) -> Text {
   })
 
   id
+}
+
+// Only its constructor can withdraw a puzzle, and only until it's accepted.
+pub fn State.withdraw(edit self, tx: Tx, id: Str) {
+  found = @submission(writer_for(tx), id)
+  if found.constructor != tx.user_id {
+    fail error.forbidden("only its constructor may withdraw a puzzle")
+  }
+
+  if found.is_accepted {
+    fail error.conflict("the puzzle has been accepted", code: "already_accepted")
+  }
+
+  @submissions.remove(id)
 }
 
 // Accepting a puzzle again changes nothing.

@@ -37,6 +37,8 @@ test "a submission stays as its constructor sent it" {
   expect broken_rule("bo", state => state.submissions.put("new", sent_by("bo"))) is none
   expect broken_rule("bo", state => state.submissions.put("new", sent_by("ann"))) == rule
   expect broken_rule("bo", state => state.submissions.put("ring", sent_by("bo"))) == rule
+  expect broken_rule("ann", state => state.submissions.remove("ring")) is none
+  expect broken_rule("eve", state => state.submissions.remove("ring")) == rule
 
   var retitled = sent_by("ann")
   retitled.puzzle.title = "Loop"
@@ -57,6 +59,7 @@ test "only an editor makes decisions" {
   expect broken_rule("ann", state => state.submissions.put("ring", accepted)) == rule
   expect broken_rule("ann", state => state.submissions.put("new", accepted)) == rule
   expect broken_rule("ann", state => state.submissions.put("tomorrow", dated(2))) == rule
+  expect broken_rule("ann", state => state.submissions.remove("today")) == rule
   expect broken_rule("ann", state => { state.long_answer_size = 9 }) == rule
 }
 
@@ -65,7 +68,9 @@ test "what has run can't be changed or added to" {
   expect broken_rule("eve", state => state.submissions.put("tomorrow", dated(0))) is none
   expect broken_rule("eve", state => state.submissions.put("tomorrow", dated(-1))) == rule
   expect broken_rule("eve", state => state.submissions.put("today", dated(1))) == rule
-  expect broken_rule("eve", state => state.submissions.remove("today")) == rule
+  expect broken_rule("eve", state => {
+    state.submissions.put("today", Submission { ..dated(0), date: none })
+  }) == rule
 }
 
 test "no puzzle is given a date on which it clashes" {

@@ -1,4 +1,4 @@
-// The routes for sending puzzles in and reading them.
+// The routes for sending puzzles in, reading them and withdrawing them.
 import json { Json }
 import time { Date }
 import server/http { Created, Reply, Request, Response, SignedIn }
@@ -13,6 +13,7 @@ pub fn add_routes(edit router: http.Router<Text>) {
   router.write("POST /puzzles", submit)
   router.read("GET /puzzles", list)
   router.read("GET /puzzles/:id", show)
+  router.write("DELETE /puzzles/:id", withdraw)
   router.read("GET /schedule", show_schedule)
 }
 
@@ -23,6 +24,13 @@ fn submit(caller: SignedIn<Text>, request: Request, new: NewPuzzle) -> Response 
   sent = Puzzle { title: new.title, grid: Grid { rows: new.grid }, clues: new.clues }
   database.write(request, caller, (state, tx) => {
     Created(Receipt { id: state.submit(edit tx, sent) }).respond()
+  })
+}
+
+fn withdraw(caller: SignedIn<Text>, request: Request, id: Str) -> Response {
+  database.write(request, caller, (state, tx) => {
+    state.withdraw(tx, id)
+    http.empty(204)
   })
 }
 

@@ -1,7 +1,7 @@
 import tasks
 import server/scenarios { TestClient, anonymous, stored_rows }
 import ./samples
-import ./scenes { send, sign_up, submit_grid, submit_ring, with_server }
+import ./scenes { new_editor, send, sign_up, submit_grid, submit_ring, with_server }
 
 test "a constructor submits a puzzle with their token" with scenarios {
   with_server(() => {
@@ -117,5 +117,45 @@ test "whatever fails, an acknowledged puzzle is kept and a retry doesn't save it
 
     for key in 0..2 { expect submit_with_key(ann, key).status() == 201 }
     expect ann.get("/puzzles").int_at("puzzles.size") == 2
+  })
+}
+
+test "a constructor can withdraw a puzzle until it's accepted" with scenarios {
+  with_server(() => {
+    (ann, bo, eve) = (sign_up("ann"), sign_up("bo"), new_editor("eve"))
+    id = submit_ring(ann, "Ring").text_at("id")
+    expect bo.delete("/puzzles/{id}").status() == 404
+    expect eve.delete("/puzzles/{id}").status() == 403
+    expect ann.delete("/puzzles/{id}").status() == 204
+    expect eve.get("/puzzles/{id}").status() == 404
+
+    taken = submit_ring(ann, "Ring").text_at("id")
+    _ = eve.post("/puzzles/{taken}/accept", "")
+    expect ann.delete("/puzzles/{taken}").text_at("error") == "already_accepted"
+  })
+}
+
+test "a puzzle isn't both withdrawn and accepted" with scenarios {
+  with_server(() => {
+    (ann, eve) = (sign_up("ann"), new_editor("eve"))
+    path = "/puzzles/{submit_ring(ann, "Ring").text_at("id")}"
+    statuses = simulate(only: [], () => tasks.map_index(2, i => {
+      if i == 0 { ann.delete(path).status() } else { eve.post("{path}/accept", "").status() }
+    }))
+
+    expect statuses == [204, 404] or statuses == [409, 204]
+  })
+}
+
+test "a constructor may have 100 puzzles waiting, not counting accepted ones" with scenarios {
+  with_server(() => {
+    (ann, eve) = (sign_up("ann"), new_editor("eve"))
+    ids = List.filled_by(100, _ => submit_ring(ann, "Ring").text_at("id"))
+    refused = submit_ring(ann, "Ring")
+    expect refused.status() == 409 and refused.contains("too many puzzles waiting")
+    expect submit_ring(sign_up("bo"), "Ring").status() == 201
+
+    _ = eve.post("/puzzles/{ids[0]}/accept", "")
+    expect submit_ring(ann, "Ring").status() == 201
   })
 }
