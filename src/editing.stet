@@ -10,7 +10,9 @@ pub fn add_routes(edit router: http.Router<Text>) {
   router.write("PUT /puzzles/:id/date", schedule)
   router.write("DELETE /puzzles/:id/date", unschedule)
   router.read("GET /long-answers", show_long_answers)
-  router.write("PUT /long-answers", set_long_answers)
+
+  // This checks every upcoming puzzle again, which takes about 20 ms for each year of them.
+  router.with(http.Options { cpu: 1s }, group => group.write("PUT /long-answers", set_long_answers))
 }
 
 fn accept(caller: Staff<Text>, request: Request, id: Str) -> Response {

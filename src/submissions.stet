@@ -10,7 +10,7 @@ import ./puzzle { Puzzle, Title }
 import ./state { database, Status, Summary, viewer_for }
 
 pub fn add_routes(edit router: http.Router<Text>) {
-  router.write("POST /puzzles", submit)
+  router.with(http.Options { max_body: 256 << 10 }, group => group.write("POST /puzzles", submit))
   router.read("GET /puzzles", list)
   router.read("GET /puzzles/:id", show)
   router.write("DELETE /puzzles/:id", withdraw)

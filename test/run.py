@@ -1,0 +1,141 @@
+#!/usr/bin/env python3
+"""Tries the built server on what a simulation can't show: the largest puzzles, years of schedule,
+editors on several cores, and a real kill."""
+import datetime
+import json
+import os
+import random
+import string
+import subprocess
+import urllib.error
+import urllib.request
+from concurrent.futures import ThreadPoolExecutor
+
+MAX_BODY = 256 * 1024
+PASSWORD = "a long password"
+rng = random.Random(1)
+
+
+def start():
+    settings = {**os.environ, "CHIEF_NAME": "chief", "CHIEF_PASSWORD": PASSWORD}
+    with open("server.log", "ab") as log:
+        process = subprocess.Popen(
+            [os.environ["PROGRAM"]], env=settings, stdout=subprocess.PIPE, stderr=log)
+    assert process.stdout.readline().startswith(b"ready")
+    return process
+
+
+def call(token, method, path, body=None, expected=None):
+    headers = {"Content-Type": "application/json"}
+    if token:
+        headers["Authorization"] = f"Bearer {token}"
+    data = None if body is None else json.dumps(body).encode()
+    request = urllib.request.Request(os.environ["URL"] + path, data, headers, method=method)
+    try:
+        reply = urllib.request.urlopen(request, timeout=60)
+    except urllib.error.HTTPError as refusal:
+        reply = refusal
+    text = reply.read()
+    assert expected in (None, reply.status), (method, path, reply.status, text[:200])
+    return reply.status, json.loads(text) if text else None
+
+
+def puzzle(rows):
+    """Numbers the grid by itself, so that the server's numbering is checked against another."""
+    def is_letter(row, column):
+        return 0 <= row < len(rows) and 0 <= column < len(rows[0]) and rows[row][column] != "#"
+
+    clues, number = [], 1
+    for row in range(len(rows)):
+        for column in range(len(rows[0])):
+            starts = [
+                direction
+                for direction, down, right in [("across", 0, 1), ("down", 1, 0)]
+                if is_letter(row, column)
+                and is_letter(row + down, column + right)
+                and not is_letter(row - down, column - right)
+            ]
+            clues += [{"number": number, "direction": each, "text": "Clue"} for each in starts]
+            number += bool(starts)
+    return {"title": "Sample", "grid": rows, "clues": clues}
+
+
+def random_grid(side, is_black):
+    return [
+        "".join("#" if is_black(row, column) else rng.choice(string.ascii_uppercase)
+                for column in range(side))
+        for row in range(side)
+    ]
+
+
+def accepted(editor, body):
+    puzzle_id = call(editor, "POST", "/puzzles", body, 201)[1]["id"]
+    call(editor, "POST", f"/puzzles/{puzzle_id}/accept", expected=204)
+    return puzzle_id
+
+
+def put_date(editor, puzzle_id, days_ahead, expected=None):
+    date = datetime.date.today() + datetime.timedelta(days_ahead)
+    return call(editor, "PUT", f"/puzzles/{puzzle_id}/date", {"date": str(date)}, expected)
+
+
+def try_largest_puzzles(editor):
+    # About a thousand answers, with clues that fill the body.
+    crowded = puzzle(random_grid(50, lambda row, column: (row + 2 * column) % 5 == 1))
+    padding = (MAX_BODY - len(json.dumps(crowded))) // len(crowded["clues"])
+    for clue in crowded["clues"]:
+        clue["text"] += "x" * padding
+    puzzle_id = accepted(editor, crowded)
+    assert call(editor, "GET", f"/puzzles/{puzzle_id}")[1]["clues"] == crowded["clues"]
+    put_date(editor, puzzle_id, 10, 204)
+
+    # As many clues as fit, all for the last answer.
+    last = {**crowded["clues"][-1], "text": "x"}
+    brief = [{**clue, "text": "x"} for clue in crowded["clues"]]
+    room = (MAX_BODY - len(json.dumps({**crowded, "clues": brief}))) // (len(json.dumps(last)) + 2)
+    call(editor, "POST", "/puzzles", {**crowded, "clues": brief + [last] * room}, 422)
+
+    # A hundred answers of fifty letters, which all clash with a copy.
+    open_grid = puzzle(random_grid(50, lambda row, column: False))
+    put_date(editor, accepted(editor, open_grid), 10, 204)
+    assert len(put_date(editor, accepted(editor, open_grid), 100, 409)[1]["clashes"]) == 100
+
+
+def try_years_of_schedule(editor, days):
+    def schedule(day):
+        rows = random_grid(15, lambda row, column: (row, column) in [(7, 4), (4, 7), (7, 10), (10, 7)])
+        put_date(editor, accepted(editor, puzzle(rows)), day, 204)
+
+    with ThreadPoolExecutor(8) as pool:
+        list(pool.map(schedule, range(10, 10 + days)))
+    call(editor, "PUT", "/long-answers", {"min_letters": 9}, 204)
+    assert call(editor, "PUT", "/long-answers", {"min_letters": 2}, 409)[1]["clashes"]
+    assert len(call(editor, "GET", "/schedule?limit=200")[1]["puzzles"]) == 200
+
+
+def try_a_race(editor):
+    """Returns the puzzles that lost."""
+    ids = [accepted(editor, puzzle(["CRUCIVERBALIST"])) for _ in range(16)]
+    with ThreadPoolExecutor(16) as pool:
+        statuses = list(pool.map(lambda at: put_date(editor, ids[at], 10 + at)[0], range(16)))
+    assert sorted(statuses) == [204] + [409] * 15, statuses
+    return [each for each, status in zip(ids, statuses) if status == 409]
+
+
+server = start()
+try:
+    chief = call(None, "POST", "/login", {"name": "chief", "password": PASSWORD}, 200)[1]["token"]
+    try_largest_puzzles(chief)
+    try_years_of_schedule(chief, days=5 * 365)
+    losers = try_a_race(chief)
+
+    server.kill()
+    server.wait()
+    server = start()
+    assert call(chief, "GET", "/long-answers")[1] == {"min_letters": 9}
+    assert put_date(chief, losers[0], 50, 409)[1]["clashes"][0]["answer"] == "CRUCIVERBALIST"
+
+    server.terminate()
+    assert server.wait(20) == 0
+finally:
+    server.kill()
