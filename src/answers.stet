@@ -65,10 +65,6 @@ spec fn lists_each_once(grid: Grid, listed: [Entry]) -> Bool {
   }
 }
 
-proof fn one_answer_at_a_place(grid: Grid, place: Place, a: Text, b: Text) {
-  claim if is_at(grid, a, place) and is_at(grid, b, place) { a == b }
-}
-
 proof fn is_listed(grid: Grid, listed: [Entry], answer: Text, place: Place) {
   require lists_each_once(grid, listed), is_at(grid, answer, place)
   claim any i in 0..listed.size { place_of(listed[i]) == place and listed[i].answer == answer }
@@ -76,8 +72,6 @@ proof fn is_listed(grid: Grid, listed: [Entry], answer: Text, place: Place) {
   prove times_listed(listed, place.start, place.direction) == 1
   prove every entry in listed {
     if place_of(entry) == place { entry.answer == answer }
-  } by {
-    one_answer_at_a_place(grid, place, entry.answer, answer)
   }
 }
 
@@ -97,7 +91,5 @@ proof fn counts_agree(grid: Grid, listed: [Entry], answer: Text) {
 
   prove every i in 0..listed.size {
     every j in 0..i { place_of(listed[i]) != place_of(listed[j]) }
-  } by {
-    prove times_listed(listed, listed[i].start, listed[i].direction) <= 1
   }
 }

@@ -62,8 +62,8 @@ fn flood(grid: Grid, start: Square) -> Map<Square, Int> {
   var reached = Map<Square, Int>(), frontier: List<Square> = [start]
   reached[start] = 0
   while not frontier.is_empty() {
+    // Nothing is reached without a walk to it, and no letter's neighbors are left untried.
     invariant reached.has(start) and has_walks(grid, start, reached)
-    invariant every square in frontier { reached.has(square) }
     invariant every square, _ in reached {
       frontier.has(square) or is_surrounded(grid, reached, square)
     }

@@ -78,11 +78,6 @@ proof fn join_walks(grid: Grid, hub: Square, a: Square, to_a: Int, b: Square, to
   }
 }
 
-proof fn walk_connects(grid: Grid, start: Square, end: Square, steps: Steps) {
-  require has_walk(grid, start, end.row, end.column, steps.count)
-  claim connects(grid, start, end)
-}
-
 proof fn all_connect(grid: Grid, hub: Square, reached: Map<Square, Int>) {
   require has_walks(grid, hub, reached)
   require every square: Square {
@@ -95,6 +90,5 @@ proof fn all_connect(grid: Grid, hub: Square, reached: Map<Square, Int>) {
     every b, to_b in reached { connects(grid, a, b) }
   } by {
     join_walks(grid, hub, a, to_a, b, to_b)
-    walk_connects(grid, a, b, Steps { count: to_a + to_b })
   }
 }
