@@ -9,6 +9,8 @@
   is refused, with the clash, until one of the puzzles is moved. A clash between puzzles that have
   both run already can't be mended, so it doesn't stand in the way.
 - **When has a puzzle run?** From the start of its date in UTC, since the spec names no time zone.
+- **Can editors turn a puzzle down?** The spec only has them accept, so there's no route for that,
+  or for undoing an acceptance. A puzzle waits until it's accepted or withdrawn.
 
 ## Rules that must always hold
 1. A long answer never runs twice within ninety days, whichever puzzle was scheduled first, and
@@ -20,3 +22,17 @@
 4. No other constructor can see my submission, and nobody can alter what I sent.
 5. Only editors accept puzzles, give them dates and say how many letters count as long.
 6. A puzzle that has run keeps its date, so its answers go on counting against later ones.
+
+## Other rules
+- Several puzzles may share a date, if they share no long answer.
+- A puzzle can be given today's date, which is then final, but not an earlier one.
+- Giving a puzzle the date that it already has, or accepting it again, succeeds and changes nothing.
+- Only whole answers clash, in either direction. EIGHTEEN doesn't clash with EIGHTEENTH.
+- `min_letters` is at least 2. If a new value would make several puzzles clash, the refusal is about
+  one of them.
+- A puzzle needs at least one answer. Its clues may come in any order. A letter needn't be crossed.
+- A title has up to 200 characters, a clue up to 500, and a whole submission up to 256 KiB.
+- A constructor may have 100 puzzles waiting to be accepted. One more gets 409.
+- Someone else's puzzle gets 404 from a constructor, as if it didn't exist.
+- Editors may submit puzzles too, and accept their own.
+- A token lasts 30 days. The chief can't be dismissed.
