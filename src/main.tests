@@ -1,9 +1,9 @@
 // These tests try every route of the server.
 import server/access_test { Customer }
 import server/request_search
-import server/scenarios { anonymous }
+import server/scenarios { Reply, TestClient, anonymous }
 import server/two_worlds
-import ./scenes { logged_in, put_date, sign_up, submit_ring, with_server }
+import ./scenes { logged_in, put_date, sign_up, submit_grid, submit_ring, with_server }
 
 // The next three tests find each route by themselves. If one of them can't make a request work,
 // send that route one here.
@@ -35,5 +35,44 @@ test "no other constructor can tell that Ann has submitted a puzzle" with scenar
   two_worlds.run(with_server, worlds => {
     (ann, bo) = (set_up_customer("ann").people[0], set_up_customer("bo").people[0])
     _ = worlds.secretly(owner: ann, outsiders: [bo, anonymous()], () => submit_ring(ann, "Secret"))
+  })
+}
+
+// Returns the reply to the submission.
+fn submit_and_schedule(constructor: TestClient, chief: TestClient, row: Str, date: Str) -> Reply {
+  reply = submit_grid(constructor, "For {date}", [row])
+  id = reply.text_at("id")
+  expect chief.post("/puzzles/{id}/accept", "").status() == 204
+  expect put_date(chief, id, date).status() == 204
+  reply
+}
+
+// Reads each list one puzzle at a time, so that every cursor is sent and then used.
+fn read_every_page(client: TestClient) {
+  lists = ["/schedule?", "/schedule?from=2027-06-02&", "/puzzles?", "/puzzles?status=scheduled&"]
+  for list in lists {
+    var page = client.get("{list}limit=1")
+    while page.json_at("next") != "null" {
+      page = client.get("{list}limit=1&cursor={page.text_at("next")}")
+    }
+  }
+}
+
+// Bo's puzzles run on June 1 and July 1. Ann's comes before, beside, between or after them, and
+// has the same long answer as one that Bo has waiting.
+test "no other constructor can tell that Ann has a puzzle on the schedule" with scenarios {
+  set_time_limit(2m)
+  date = each("2027-03-01", "2027-06-01", "2027-06-15", "2027-08-01")
+  two_worlds.run(with_server, worlds => {
+    (ann, bo, chief) = (sign_up("ann"), set_up_customer("bo").people[0], logged_in("chief"))
+    _ = submit_and_schedule(bo, chief, "ELEPHANT", "2027-07-01")
+    _ = worlds.secretly(
+      owner: ann,
+      outsiders: [bo, anonymous()],
+      () => submit_and_schedule(ann, chief, "EIGHTEEN", date),
+    )
+
+    _ = submit_grid(bo, "Same answer", ["EIGHTEEN"])
+    read_every_page(bo)
   })
 }
