@@ -1,4 +1,4 @@
-import server/scenarios
+import server/scenarios { anonymous, as_user, day, kill, minute, move_clock, start }
 import ./scenes { new_editor, logged_in, sign_up, submit_ring, with_server }
 
 test "an editor sees every submission, until they're dismissed" with scenarios {
@@ -24,5 +24,40 @@ test "only the chief appoints and dismisses editors" with scenarios {
 
     expect chief.put("/editors/nobody", "").status() == 404
     expect chief.delete("/editors/chief").status() == 403
+  })
+}
+
+test "a token lasts 30 days, whether or not it's used, and across a restart" with scenarios {
+  with_server(() => {
+    (busy, idle, forgotten) = (sign_up("ann"), logged_in("ann"), logged_in("ann"))
+    id = submit_ring(busy, "Ring").text_at("id")
+    move_clock(day * 15)
+    expect busy.get("/puzzles/{id}").status() == 200
+    kill()
+    start([])
+
+    move_clock(day * 15 - minute)
+    for client in [busy, idle] { expect client.get("/puzzles/{id}").status() == 200 }
+
+    move_clock(minute)
+    for client in [busy, idle, forgotten] {
+      expect client.get("/puzzles/{id}").status() == 401
+      expect submit_ring(client, "Late").status() == 401
+    }
+
+    expect logged_in("ann").get("/puzzles/{id}").status() == 200
+  })
+}
+
+test "a wrong password or a made-up token gets nobody in" with scenarios {
+  with_server(() => {
+    _ = sign_up("ann")
+    for name in ["ann", "chief", "nobody"] {
+      expect anonymous().post("/login", "name={name}&password=a+wrong+guess", :form).status() == 401
+    }
+
+    expect anonymous().post("/join", "name=chief&password=a+new+password", :form).status() == 409
+    expect as_user("bo").with_header("authorization", "Bearer chief").get("/puzzles").status()
+      == 401
   })
 }

@@ -1,6 +1,6 @@
 import tasks
 import server/scenarios { Reply, TestClient, day, kill, move_clock, start }
-import ./scenes { accepted, put_date, new_editor, sign_up, submit_ring, with_server }
+import ./scenes { accepted, put_date, new_editor, set_clock, sign_up, submit_ring, with_server }
 
 test "an editor accepts a puzzle, and its constructor can't" with scenarios {
   with_server(() => {
@@ -69,6 +69,40 @@ test "the past can't be changed" with scenarios {
   })
 }
 
+test "a date becomes final at midnight UTC, and no sooner" with scenarios {
+  with_server(() => {
+    eve = new_editor("eve")
+    (next, late, spare) = (
+      accepted(eve, "Next", ["CAT"]),
+      accepted(eve, "Late", ["DOG"]),
+      accepted(eve, "Spare", ["EEL"]),
+    )
+    expect put_date(eve, next, "2027-03-02").status() == 204
+
+    set_clock("2027-03-01T23:59:59.800Z")
+    expect eve.delete("/puzzles/{next}/date").status() == 204
+    for date in ["2027-03-03", "2027-03-02"] { expect put_date(eve, next, date).status() == 204 }
+    expect put_date(eve, late, "2027-03-01").status() == 204
+    expect eve.get("/schedule").text_at("puzzles.0.id") == late
+
+    set_clock("2027-03-02T00:00:00Z")
+    expect eve.delete("/puzzles/{next}/date").text_at("error") == "already_run"
+    expect put_date(eve, next, "2027-03-03").text_at("error") == "already_run"
+    expect put_date(eve, spare, "2027-03-01").text_at("error") == "date_passed"
+    expect eve.get("/schedule").text_at("puzzles.0.id") == next
+  })
+}
+
+test "a move is judged when it's saved, even if it was begun before midnight" with scenarios {
+  with_server(() => {
+    eve = new_editor("eve")
+    id = accepted(eve, "Next", ["CAT"])
+    expect put_date(eve, id, "2027-03-02").status() == 204
+    set_clock("2027-03-01T23:59:59Z")
+    expect put_date(eve.with_slow_body(2s), id, "2027-03-03").text_at("error") == "already_run"
+  })
+}
+
 test "the schedule is in order of date, from today or another day" with scenarios {
   with_server(() => {
     (ann, eve) = (sign_up("ann"), new_editor("eve"))
@@ -99,6 +133,16 @@ test "a long answer has to wait 91 days, before or after its other run" with sce
     for date in ["2027-04-01", "2027-09-30", "9999-12-31"] {
       expect put_date(eve, second, date).status() == 204
     }
+  })
+}
+
+test "a leap day is one of the ninety" with scenarios {
+  with_server(() => {
+    eve = new_editor("eve")
+    _ = put_date(eve, accepted(eve, "First", ["EIGHTEEN"]), "2027-12-31")
+    second = accepted(eve, "Second", ["EIGHTEEN"])
+    expect put_date(eve, second, "2028-03-30").text_at("error") == "clash"
+    expect put_date(eve, second, "2028-03-31").status() == 204
   })
 }
 
@@ -237,6 +281,20 @@ test "a smaller size is refused while an upcoming puzzle would clash" with scena
     expect set_long(eve, 5).status() == 204
     expect put_date(eve, accepted(eve, "Third", ["SEVEN"]), "2027-03-02").int_at("clashes.size")
       == 2
+  })
+}
+
+test "a repeat stops standing in a smaller size's way at midnight UTC" with scenarios {
+  with_server(() => {
+    eve = new_editor("eve")
+    for date in ["2027-03-01", "2027-03-02"] {
+      expect put_date(eve, accepted(eve, "Sample", ["SEVEN"]), date).status() == 204
+    }
+
+    set_clock("2027-03-01T23:59:59.900Z")
+    expect set_long(eve, 5).text_at("error") == "clash"
+    set_clock("2027-03-02T00:00:00Z")
+    expect set_long(eve, 5).status() == 204
   })
 }
 

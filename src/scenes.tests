@@ -1,6 +1,7 @@
 // Helpers for the tests that run the real server on a simulated network, disk and clock.
 import json
-import server/scenarios { Reply, TestClient, anonymous, as_user }
+import time
+import server/scenarios { Reply, TestClient, anonymous, as_user, checkpoint, move_clock }
 import ./clues { Clue }
 import ./grid { Rows }
 import ./main
@@ -55,4 +56,10 @@ pub fn accepted(editor: TestClient, title: Str, rows: Rows) -> Text {
 // Every scene begins on 2027-03-01.
 pub fn put_date(client: TestClient, id: Str, date: Str) -> Reply {
   client.put("/puzzles/{id}/date", json.object().put("date", date).finish())
+}
+
+// Sets the server's clock to a time such as "2027-03-01T23:59:59Z".
+pub fn set_clock(wanted: Str) {
+  moment = time.parse(wanted) else panic("that isn't a time")
+  move_clock(moment - Moment.from_ms(checkpoint().at))
 }

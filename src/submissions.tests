@@ -37,6 +37,60 @@ test "a grid has to be a rectangle of capitals and black squares" with scenarios
   })
 }
 
+// Sends the ring with this title, and this text for its first clue. Neither has to be valid.
+fn send_words(client: TestClient, title: Str, clue: Str) -> scenarios.Reply {
+  given = json.encode(samples.ring().clues[1..]).trim_prefix("[")
+  first = json.object().put("number", 1).put("direction", "across").put("text", clue).finish()
+  client.post(
+    "/puzzles",
+    `{"title":`
+      + json.quote(title)
+      + `,"grid":["CAT","O#O","WAY"],"clues":[`
+      + first
+      + ","
+      + given
+      + "}",
+  )
+}
+
+test "a title has up to 200 characters and a clue up to 500, however many bytes they take"
+    with scenarios {
+  with_server(() => {
+    ann = sign_up("ann")
+    for character in ["a", "é", "🧩", `"`] {
+      (title, clue) = (character.repeat(200), character.repeat(500))
+      shown = ann.get("/puzzles/{send_words(ann, title, clue).text_at("id")}")
+      expect shown.text_at("title") == title and shown.text_at("clues.0.text") == clue
+
+      for bad in [title + character, "", " "] {
+        refused = send_words(ann, bad, clue)
+        expect refused.status() == 400 and refused.text_at("field") == "title"
+      }
+
+      for bad in [clue + character, "", " "] {
+        refused = send_words(ann, title, bad)
+        expect refused.status() == 400 and refused.text_at("field") == "clues[0].text"
+      }
+    }
+
+    expect stored_rows("submissions").size == 4
+  })
+}
+
+test "a submission has up to 256 KiB" with scenarios {
+  with_server(() => {
+    ann = sign_up("ann")
+    ring = samples.ring()
+    body = json.object()
+      .put("title", "Ring")
+      .put("grid", ring.grid.rows)
+      .put("clues", ring.clues)
+      .finish()
+    expect ann.post("/puzzles", body.pad_end(256 * 1024)).status() == 201
+    expect ann.post("/puzzles", body.pad_end(256 * 1024 + 1)).status() == 413
+  })
+}
+
 test "a lopsided grid is refused, with the square at fault" with scenarios {
   with_server(() => {
     ann = sign_up("ann")
