@@ -22,6 +22,7 @@
 4. No other constructor can see my submission, and nobody can alter what I sent.
 5. Only editors accept puzzles, give them dates and say how many letters count as long.
 6. A puzzle that has run keeps its date, so its answers go on counting against later ones.
+7. Once my puzzle is accepted, it stays accepted, and nobody can remove it.
 
 ## Other rules
 - Several puzzles may share a date, if they share no long answer.

@@ -109,6 +109,13 @@ pub State is saved_state.Stored {
     )
     proved require kept_to_editors
 
+    stay_accepted = submissions.all_changes(before.submissions, (_, was, now) => {
+      was?.is_accepted != true or now?.is_accepted == true
+    })
+
+    kept_accepted = tx.keeps_rule("an accepted puzzle stays, and stays accepted", stay_accepted)
+    proved require kept_accepted
+
     is_history_kept = submissions.all_changes(before.submissions, (_, was, now) => {
       (old_date, new_date) = (was?.date, now?.date)
       old_date == new_date

@@ -19,12 +19,14 @@ fn dated(day_number: Int) -> Submission {
 }
 
 // Returns the rule that stops `user_id` from making this edit, starting from a State in which Ann
-// has sent the puzzles "ring", "today" and "tomorrow". Eve is the only editor.
+// has sent the puzzles "ring", "today" and "tomorrow". Eve is the only editor, and has accepted
+// her own puzzle, "eve's".
 fn broken_rule(user_id: Str, make_edit: fn(edit State)) -> Text? {
   var before = State {}
   before.submissions.insert("ring", sent_by("ann"))
   before.submissions.insert("today", dated(0))
   before.submissions.insert("tomorrow", dated(1))
+  before.submissions.insert("eve's", Submission { ..sent_by("eve"), is_accepted: true })
   role = if user_id == "eve" { editor_role } else { constructor_role }
   var after = copy before, tx = saved_state.fake_tx(user_id, Moment.epoch(), role)
   make_edit(edit after)
@@ -61,6 +63,16 @@ test "only an editor makes decisions" {
   expect broken_rule("ann", state => state.submissions.put("tomorrow", dated(2))) == rule
   expect broken_rule("ann", state => state.submissions.remove("today")) == rule
   expect broken_rule("ann", state => { state.long_answer_size = 9 }) == rule
+}
+
+test "an accepted puzzle stays, and stays accepted" {
+  rule = "an accepted puzzle stays, and stays accepted"
+  unscheduled = Submission { ..dated(1), date: none }
+  expect broken_rule("eve", state => state.submissions.put("tomorrow", unscheduled)) is none
+  expect broken_rule("eve", state => state.submissions.put("tomorrow", sent_by("ann"))) == rule
+
+  // No other rule stops an editor from removing a puzzle of her own.
+  expect broken_rule("eve", state => state.submissions.remove("eve's")) == rule
 }
 
 test "what has run can't be changed or added to" {
