@@ -9,6 +9,7 @@ fn Submission.has_run(self, by_date: Date) -> Bool { @date is some(date) and dat
 // Gives an accepted puzzle a date or moves it to another, or with none takes it off the schedule.
 pub fn State.set_date(edit self, tx: Tx, id: Text, date: Date?) {
   claim if succeeds { @submissions.row(id) is some(saved) and saved.date == date }
+  claim @submissions.row(id)?.is_accepted == (old @submissions).row(id)?.is_accepted
 
   // An editor can give any upcoming date to an accepted puzzle that hasn't run, unless it clashes.
   // Then the refusal names each clash, and nothing else.
@@ -24,7 +25,13 @@ pub fn State.set_date(edit self, tx: Tx, id: Text, date: Date?) {
         and (old self).are_all_clashes(refusal.clashes, id, row.puzzle.grid, wanted))
   }
 
-  claim @submissions.differs_only_at(old @submissions, id)
+  // An editor can take any puzzle that hasn't run off the schedule, and can always ask again for
+  // the date that a puzzle has.
+  claim if tx.role >= editor_role and (old @submissions).row(id) is some(row) {
+    if date == row.date or (date is none and not row.has_run(today(tx))) { succeeds }
+  }
+
+  claim @differs_only_at(old self, id)
 
   permit_editor(tx)
   current = error.found(@submissions.get(id))
@@ -56,6 +63,8 @@ pub fn State.set_long_answer_size(edit self, tx: Tx, size: AnswerSize) {
   } else {
     @long_answer_size == old @long_answer_size
   }
+
+  claim identical(@submissions, old @submissions)
 
   claim if tx.role >= editor_role {
     succeeds == every id: Text {

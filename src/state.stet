@@ -158,9 +158,22 @@ pub State is saved_state.Stored {
   }
 }
 
+// Whether everything but this one submission is as it was.
+spec fn State.differs_only_at(self, was: State, id: Text) -> Bool {
+  @submissions.differs_only_at(was.submissions, id) and @long_answer_size == was.long_answer_size
+}
+
 // Returns the new submission's id.
 pub fn State.submit(edit self, edit tx: Tx, take puzzle: Puzzle) -> Text {
   claim succeeds == puzzle.is_sound()
+  claim if succeeds {
+    (old @submissions).row(result) is none
+      and @submissions.row(result) is some(saved)
+      and saved.puzzle == puzzle
+      and saved.constructor == (old tx).user_id
+      and not saved.is_accepted
+      and @differs_only_at(old self, result)
+  }
 
   if puzzle.fault() is some(fault) { fail fault.refusal() }
   byline = tx.members.get(tx.user_id)?.name else panic("only a member can sign in")
@@ -176,7 +189,14 @@ pub fn State.submit(edit self, edit tx: Tx, take puzzle: Puzzle) -> Text {
 }
 
 // Only its constructor can withdraw a puzzle, and only until it's accepted.
-pub fn State.withdraw(edit self, tx: Tx, id: Str) {
+pub fn State.withdraw(edit self, tx: Tx, id: Text) {
+  claim succeeds
+    == ((old @submissions).row(id) is some(row)
+      and row.constructor == tx.user_id
+      and not row.is_accepted)
+  claim if succeeds { @submissions.row(id) is none }
+  claim @differs_only_at(old self, id)
+
   found = @submission(writer_for(tx), id)
   if found.constructor != tx.user_id {
     fail error.forbidden("only its constructor may withdraw a puzzle")
@@ -190,7 +210,14 @@ pub fn State.withdraw(edit self, tx: Tx, id: Str) {
 }
 
 // Accepting a puzzle again changes nothing.
-pub fn State.accept(edit self, tx: Tx, id: Str) {
+pub fn State.accept(edit self, tx: Tx, id: Text) {
+  claim succeeds == (tx.role >= editor_role and (old @submissions).row(id) is not none)
+  claim if succeeds and (old @submissions).row(id) is some(row) {
+    @submissions.row(id) == Submission { ..row, is_accepted: true }
+  }
+
+  claim @differs_only_at(old self, id)
+
   permit_editor(tx)
   if not @submissions.update(id, submission => { submission.is_accepted = true }) {
     fail error.not_found()

@@ -1,7 +1,9 @@
 import tasks
 import server/scenarios { TestClient, anonymous, stored_rows }
 import ./samples
-import ./scenes { new_editor, send, sign_up, submit_grid, submit_ring, with_server }
+import ./scenes {
+  accepted, new_editor, put_date, send, sign_up, submit_grid, submit_ring, with_server,
+}
 
 test "a constructor submits a puzzle with their token" with scenarios {
   with_server(() => {
@@ -211,5 +213,21 @@ test "a constructor may have 100 puzzles waiting, not counting accepted ones" wi
 
     _ = eve.post("/puzzles/{ids[0]}/accept", "")
     expect submit_ring(ann, "Ring").status() == 201
+  })
+}
+
+// The quota is checked after the change, so the claims that a change succeeds don't cover it.
+test "a full quota stops only new puzzles, and two can't take its last place" with scenarios {
+  with_server(() => {
+    eve = new_editor("eve")
+    taken = accepted(eve, "Taken", ["CAT"])
+    ids = List.filled_by(100, _ => submit_ring(eve, "Ring").text_at("id"))
+    expect put_date(eve, taken, "2027-04-01").status() == 204
+    expect eve.delete("/puzzles/{taken}/date").status() == 204
+    expect eve.delete("/puzzles/{ids[0]}").status() == 204
+
+    statuses = simulate(only: [], () => tasks.map_index(2, _ => submit_ring(eve, "Last").status()))
+    expect statuses.has(201) and statuses.has(409)
+    expect eve.post("/puzzles/{ids[1]}/accept", "").status() == 204
   })
 }
