@@ -2,9 +2,20 @@
 part of state
 
 // A puzzle runs at the start of its date in UTC.
-fn today(tx: Tx) -> Date { time.date(tx.now) }
+fn today(tx: Tx) -> Date {
+  // The rules call this too, so they wouldn't notice if it were an hour out. Dates end with 9999.
+  claim if Moment.epoch() <= tx.now and tx.now.seconds() < 253_402_300_800 {
+    result.start_of_day() <= tx.now < result.start_of_day() + 24h
+  }
 
-fn Submission.has_run(self, by_date: Date) -> Bool { @date is some(date) and date <= by_date }
+  time.date(tx.now)
+}
+
+fn Submission.has_run(self, by_date: Date) -> Bool {
+  claim result == (@date is some(date) and date.start_of_day() <= by_date.start_of_day())
+
+  @date is some(date) and date <= by_date
+}
 
 // Gives an accepted puzzle a date or moves it to another, or with none takes it off the schedule.
 pub fn State.set_date(edit self, tx: Tx, id: Text, date: Date?) {
