@@ -40,18 +40,46 @@ spec fn is_named(listed: [Clash], answer: Text, id: Text) -> Bool {
   any clash in listed { clash.answer == answer and clash.puzzle == id }
 }
 
-spec fn State.are_all_clashes(self, listed: [Clash], id: Text, grid: Grid, date: Date) -> Bool {
-  every answer: Text {
+// Whether the clash has the title and the date that its puzzle is saved with.
+spec fn State.is_as_saved(self, clash: Clash) -> Bool {
+  @submissions.row(clash.puzzle) is some(row)
+    and clash.title == row.puzzle.title
+    and row.date == clash.date
+}
+
+// Whether `listed` has each clash that the puzzle would have on that date and no others, with the
+// right title and date. A puzzle that clashes with itself does so on the date that was asked for.
+spec fn State.are_all_clashes(self, listed: [Clash], id: Text, puzzle: Puzzle, date: Date) -> Bool {
+  @are_described(listed, id, puzzle, date) and every answer: Text {
     every other_id: Text {
-      is_named(listed, answer, other_id) == @would_clash(id, grid, date, answer, other_id)
+      is_named(listed, answer, other_id) == @would_clash(id, puzzle.grid, date, answer, other_id)
     }
   }
+}
+
+spec fn State.are_described(self, listed: [Clash], id: Text, puzzle: Puzzle, date: Date) -> Bool {
+  every clash in listed {
+    if clash.puzzle == id {
+      clash.title == puzzle.title and clash.date == date
+    } else {
+      @is_as_saved(clash)
+    }
+  }
+}
+
+// Whether the refusal is about a puzzle that's scheduled after `last_run`, and lists its clashes.
+spec fn State.is_upcoming_refusal(self, refusal: Clashing, last_run: Date) -> Bool {
+  @submissions.row(refusal.puzzle) is some(row)
+    and row.date is some(date)
+    and date > last_run
+    and not refusal.clashes.is_empty()
+    and @are_all_clashes(refusal.clashes, refusal.puzzle, row.puzzle, date)
 }
 
 // Returns every clash that the puzzle would have on that date. Its present date, if it has one,
 // doesn't count against it.
 fn State.clashes(self, id: Text, puzzle: Puzzle, date: Date) -> List<Clash> {
-  claim @are_all_clashes(result, id, puzzle.grid, date)
+  claim @are_all_clashes(result, id, puzzle, date)
   claim every clash in result {
     @would_clash(id, puzzle.grid, date, clash.answer, clash.puzzle)
   }
@@ -59,6 +87,7 @@ fn State.clashes(self, id: Text, puzzle: Puzzle, date: Date) -> List<Clash> {
   var found = List<Clash>()
   in_grid = answers_of(puzzle.grid)
   for answer, is_repeated in in_grid {
+    invariant @are_described(found, id, puzzle, date)
     invariant every seen: Text {
       every other_id: Text {
         is_named(found, seen, other_id)
@@ -79,7 +108,10 @@ fn State.clashes(self, id: Text, puzzle: Puzzle, date: Date) -> List<Clash> {
 
 // The other puzzles that run `answer` within ninety days of `date`, before or after it.
 fn State.other_runs(self, id: Text, answer: Text, date: Date) -> List<Clash> {
-  claim every clash in result { clash.answer == answer }
+  claim every clash in result {
+    clash.answer == answer and clash.puzzle != id and @is_as_saved(clash)
+  }
+
   claim every other_id: Text {
     is_named(result, answer, other_id) == (other_id != id and @runs_near(other_id, answer, date))
   }
@@ -106,12 +138,7 @@ fn State.other_runs(self, id: Text, answer: Text, date: Date) -> List<Clash> {
 // Returns the clashes of one puzzle that's scheduled after `last_run`, if any such puzzle has some.
 fn State.upcoming_clashes(self, last_run: Date) -> Clashing? {
   claim (result is none) == every id: Text { not @has_upcoming_clash(id, last_run) }
-  claim if result is some(found) {
-    @submissions.row(found.puzzle) is some(row)
-      and row.date is some(date)
-      and not found.clashes.is_empty()
-      and @are_all_clashes(found.clashes, found.puzzle, row.puzzle.grid, date)
-  }
+  claim if result is some(found) { @is_upcoming_refusal(found, last_run) }
 
   scheduled = @submissions.all_with_key(it => it.status, Status.scheduled.name).keys()
   for done, id in scheduled {

@@ -56,6 +56,13 @@ data Refusal is Json { error: Text, message: Text, puzzle: Text, clashes: List<C
 
 // It has the same `error` and `message` fields as every other refusal.
 fn refusal(found: Clashing) -> Response {
+  claim result.status == 409
+  claim result.bytes() is some(body)
+    and json.try_decode<Refusal>(body) is some(sent)
+    and sent.error == "clash"
+    and sent.puzzle == found.puzzle
+    and sent.clashes == found.clashes
+
   first = found.clashes[0]
   message = if first.puzzle == found.puzzle {
     "{first.answer} is in {first.title} twice"

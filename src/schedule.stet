@@ -32,8 +32,9 @@ pub fn State.set_date(edit self, tx: Tx, id: Text, date: Date?) {
       and wanted >= today(tx) {
     succeeds
       or (fails Clashing(refusal)
+        and refusal.puzzle == id
         and not refusal.clashes.is_empty()
-        and (old self).are_all_clashes(refusal.clashes, id, row.puzzle.grid, wanted))
+        and (old self).are_all_clashes(refusal.clashes, id, row.puzzle, wanted))
   }
 
   // An editor can take any puzzle that hasn't run off the schedule, and can always ask again for
@@ -81,6 +82,12 @@ pub fn State.set_long_answer_size(edit self, tx: Tx, size: AnswerSize) {
     succeeds == every id: Text {
       not State { ..old self, long_answer_size: size }.has_upcoming_clash(id, today(tx))
     }
+  }
+
+  claim if tx.role >= editor_role {
+    succeeds
+      or (fails Clashing(refusal)
+        and State { ..old self, long_answer_size: size }.is_upcoming_refusal(refusal, today(tx)))
   }
 
   permit_editor(tx)
