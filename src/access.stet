@@ -37,69 +37,3 @@ pub fn State.submission(self, viewer: Viewer, id: Str) -> Submission {
   if not viewer.may_see(found) { fail error.not_found() }
   found
 }
-
-// What a list shows of a submission.
-pub data Summary {
-  id: Text,
-  constructor: Text,
-  byline: Text,
-  submitted_at: Moment,
-  title: Text,
-  status: Status,
-  date: Date?,
-}
-
-pub Summary is Json { writes_null = true }
-
-fn Viewer.summary(self, id: Str, submission: Submission) -> Summary? {
-  if not @may_see(submission) { return none }
-  Submission { constructor, byline, submitted_at, puzzle, date, .. } = submission
-  Summary {
-    id,
-    constructor,
-    byline,
-    submitted_at,
-    title: puzzle.title,
-    status: submission.status(),
-    date,
-  }
-}
-
-// One page of the submissions that the viewer may see, oldest first. With no `status` it has all.
-pub fn State.list(
-  self,
-  viewer: Viewer,
-  status: Status?,
-  cursor: Str,
-  limit: Int,
-) -> store.Page<Summary> {
-  claim every item in result.items { viewer.is_editor or item.constructor == viewer.id }
-
-  if not viewer.is_editor {
-    own = @submissions.all_with_key(it => it.constructor, viewer.id)
-    return own.page(cursor, limit, (id, row) => {
-      if status is none or status == row.status() { viewer.summary(id, row) } else { none }
-    })
-  }
-
-  if status is some(wanted) {
-    matching = @submissions.all_with_key(it => it.status, wanted.name)
-    return matching.page(cursor, limit, (id, row) => viewer.summary(id, row))
-  }
-
-  @submissions.all().page(cursor, limit, (id, row) => viewer.summary(id, row))
-}
-
-// One page of the scheduled puzzles that the viewer may see, in order of date.
-pub fn State.schedule(
-  self,
-  viewer: Viewer,
-  first: Date,
-  cursor: Str,
-  limit: Int,
-) -> store.Page<Summary> {
-  claim every item in result.items { viewer.is_editor or item.constructor == viewer.id }
-
-  dated = @submissions.all_by(it => it.date).from(first)
-  dated.page(cursor, limit, (id, row) => viewer.summary(id, row))
-}

@@ -147,7 +147,12 @@ fn State.upcoming_clashes(self, last_run: Date) -> Clashing? {
     submission = @submissions.get(id) else panic("an index only has saved rows")
     if submission.date is some(date) and date > last_run {
       clashes = @clashes(id, submission.puzzle, date)
-      if not clashes.is_empty() { return Clashing { puzzle: id, clashes } }
+      if not clashes.is_empty() {
+        // These name a clash that exists, which the prover is slow to find by itself.
+        prove @would_clash(id, submission.puzzle.grid, date, clashes[0].answer, clashes[0].puzzle)
+        prove @has_upcoming_clash(id, last_run)
+        return Clashing { puzzle: id, clashes }
+      }
     }
   }
 

@@ -1,5 +1,5 @@
 // The stored data, and the rules that every change to it follows. access.stet says who may see it.
-part access, clashes, schedule
+part access, clashes, lists, schedule
 
 import error
 import json { Json }
@@ -44,7 +44,10 @@ Indexes is store.Indexes<Text, Submission> {
           or (submission.date is not none and has_answer(submission.puzzle.grid, answer)))
     }
 
-    claim if submission.date is not none { @status.has(Status.scheduled.name) }
+    claim @constructor.has(submission.constructor)
+    claim every status: Status {
+      if has_status(submission, status) { @status.has(status.name) }
+    }
 
     @constructor.add(submission.constructor)
     if not submission.is_accepted { @waiting.add(submission.constructor) }
