@@ -119,6 +119,41 @@ test "the schedule is in order of date, from today or another day" with scenario
   })
 }
 
+test "a constructor's schedule has their own puzzles, in pages that may split a date"
+    with scenarios {
+  with_server(() => {
+    (ann, bo, eve) = (sign_up("ann"), sign_up("bo"), new_editor("eve"))
+    for (title, date) in [
+      ("Last", "9999-12-31"),
+      ("One", "2027-04-01"),
+      ("Two", "2027-04-01"),
+      ("Early", "2027-03-31"),
+    ] {
+      for constructor in [ann, bo] {
+        id = submit_ring(constructor, "{title} by {constructor.name}").text_at("id")
+        _ = eve.post("/puzzles/{id}/accept", "")
+        expect put_date(eve, id, date).status() == 204
+      }
+    }
+
+    for constructor in [ann, bo] {
+      var cursor = ""
+      for title in ["One", "Two", "Last"] {
+        page = constructor.get("/schedule?from=2027-04-01&limit=1&cursor={cursor}")
+        expect page.text_at("puzzles.0.title") == "{title} by {constructor.name}"
+        expect (page.json_at("next") == "null") == (title == "Last")
+        if title != "Last" { cursor = page.text_at("next") }
+      }
+
+      expect constructor.get("/schedule?from=0001-01-01").int_at("puzzles.size") == 4
+    }
+
+    // Someone else's cursor doesn't lead to their puzzles.
+    borrowed = ann.get("/schedule?limit=1").text_at("next")
+    expect not bo.get("/schedule?cursor={borrowed}").contains("by ann")
+  })
+}
+
 // ## The ninety-day rule
 
 test "a long answer has to wait 91 days, before or after its other run" with scenarios {

@@ -23,10 +23,17 @@ spec fn has_status(row: Submission, status: Status) -> Bool {
   }
 }
 
-// Whether the row belongs on the viewer's list of that status.
-spec fn belongs(row: Submission, viewer: Viewer, status: Status?) -> Bool {
-  (viewer.is_editor or row.constructor == viewer.id)
-    and if status is some(wanted) { has_status(row, wanted) } else { true }
+// Which of the puzzles that the viewer may see are wanted. A day is a date's `day_number`.
+data Filter { status: Status?, first_day: Int? = none }
+
+spec fn belongs(row: Submission, viewer: Viewer, filter: Filter) -> Bool {
+  if filter.status is some(status) and not has_status(row, status) { return false }
+  if filter.first_day is some(first)
+      and not (row.date is some(date) and date.day_number() >= first) {
+    return false
+  }
+
+  viewer.is_editor or row.constructor == viewer.id
 }
 
 spec fn Summary.describes(self, row: Submission) -> Bool {
@@ -39,19 +46,20 @@ spec fn Summary.describes(self, row: Submission) -> Bool {
 }
 
 // Whether each item is a saved puzzle that belongs on the list, and is shown as it's saved.
-spec fn State.all_belong(self, items: [Summary], viewer: Viewer, status: Status?) -> Bool {
+spec fn State.all_belong(self, items: [Summary], viewer: Viewer, filter: Filter) -> Bool {
   every item in items {
-    @submissions.row(item.id) is some(row) and belongs(row, viewer, status) and item.describes(row)
+    @submissions.row(item.id) is some(row) and belongs(row, viewer, filter) and item.describes(row)
   }
 }
 
 // Returns none if the row doesn't belong on the list.
-fn item_for(viewer: Viewer, status: Status?, id: Str, row: Submission) -> Summary? {
-  claim (result is not none) == belongs(row, viewer, status)
+fn item_for(viewer: Viewer, filter: Filter, id: Str, row: Submission) -> Summary? {
+  claim (result is not none) == belongs(row, viewer, filter)
   claim if result is some(item) { item.id == id and item.describes(row) }
 
   if not viewer.may_see(row) { return none }
-  if status is some(wanted) and row.status() != wanted { return none }
+  if filter.status is some(wanted) and row.status() != wanted { return none }
+  if filter.first_day is some(first) and (try row.date).day_number() < first { return none }
   Submission { constructor, byline, submitted_at, puzzle, date, .. } = row
   Summary { id, constructor, byline, submitted_at, title: puzzle.title, status: row.status(), date }
 }
@@ -64,39 +72,92 @@ pub fn State.list(
   cursor: Str,
   limit: Int,
 ) -> store.Page<Summary> {
-  claim @all_belong(result.items, viewer, status)
-  claim any State.page_of(_, _, by, wanted, from, size) returned page {
-    by == viewer and wanted == status and from == cursor and size == limit and result == page
-  }
+  claim @all_belong(result.items, viewer, Filter { status })
+  claim is_page_for(result, viewer, Filter { status }, cursor, limit)
 
+  filter = Filter { status }
   if not viewer.is_editor {
     own = @submissions.all_with_key(it => it.constructor, viewer.id)
-    return @page_of(own, viewer, status, cursor, limit)
+    return @page_of(own, viewer, filter, cursor, limit)
   }
 
   if status is some(wanted) {
     matching = @submissions.all_with_key(it => it.status, wanted.name)
-    return @page_of(matching, viewer, status, cursor, limit)
+    return @page_of(matching, viewer, filter, cursor, limit)
   }
 
-  @page_of(@submissions.all(), viewer, status, cursor, limit)
+  @page_of(@submissions.all(), viewer, filter, cursor, limit)
 }
 
-// The page is the one that the store cuts from the walk.
+// One page of the scheduled puzzles that the viewer may see, in order of date. A constructor's walk
+// has only their own, so the time that it takes doesn't count other people's.
+pub fn State.schedule(
+  self,
+  viewer: Viewer,
+  first: Date,
+  cursor: Str,
+  limit: Int,
+) -> store.Page<Summary> {
+  spec from_first = Filter { status: :scheduled, first_day: first.day_number() }
+  claim @all_belong(result.items, viewer, from_first)
+  claim is_page_for(result, viewer, from_first, cursor, limit)
+
+  first_day: Int = first.day_number()
+  filter = Filter { status: :scheduled, first_day }
+  if not viewer.is_editor {
+    return @page_of(@own_dated_from(viewer.id, first_day), viewer, filter, cursor, limit)
+  }
+
+  @page_of(@submissions.all_by(it => it.day).from(first_day), viewer, filter, cursor, limit)
+}
+
+// This is apart from `schedule` because its proof is slow.
+fn State.own_dated_from(
+  self,
+  constructor: Text,
+  first_day: Int,
+) -> store.Iter<Text, Submission, store.InMemory, store.ByIndex<(Text, Int)>> {
+  claim every id: Text {
+    if @submissions.row(id) is some(row)
+        and row.constructor == constructor
+        and row.date is some(date)
+        and date.day_number() >= first_day {
+      result.plan.rows.get(id) == row
+    }
+  }
+
+  @submissions.all_by(it => it.own_day).under(constructor).from((constructor, first_day))
+}
+
+// Whether `page` is what `page_of` returned for just these arguments.
+spec fn is_page_for(
+  page: store.Page<Summary>,
+  viewer: Viewer,
+  filter: Filter,
+  cursor: Str,
+  limit: Int,
+) -> Bool {
+  any State.page_of(_, _, by, wanted, from, size) returned found {
+    by == viewer and wanted == filter and from == cursor and size == limit and page == found
+  }
+}
+
+// Has the store cut a page from the walk.
 fn State.page_of<O: store.Order<Text, Submission, store.InMemory>>(
   self,
   take walk: store.Iter<Text, Submission, store.InMemory, O>,
   viewer: Viewer,
-  status: Status?,
+  filter: Filter,
   cursor: Str,
   limit: Int,
 ) -> store.Page<Summary> {
   require not walk.has_started
 
-  // The walk reaches each puzzle that belongs on the list, once, and in the order of their ids.
-  proved require walk.plan.is_exact and not walk.plan.is_limited and not walk.plan.is_reversed
+  // The walk goes forward over all of its plan's rows, and those have every puzzle that belongs.
+  proved require walk.plan.is_exact or walk.plan.entries is not none
+  proved require not walk.plan.is_limited and not walk.plan.is_reversed
   proved require every id: Text {
-    if @submissions.row(id) is some(row) and belongs(row, viewer, status) {
+    if @submissions.row(id) is some(row) and belongs(row, viewer, filter) {
       walk.plan.rows.get(id) == row
     }
   }
@@ -107,19 +168,5 @@ fn State.page_of<O: store.Order<Text, Submission, store.InMemory>>(
     from == cursor and size == limit and result == page
   }
 
-  walk.page(cursor, limit, (id, row) => item_for(viewer, status, id, row))
-}
-
-// One page of the scheduled puzzles that the viewer may see, in order of date.
-pub fn State.schedule(
-  self,
-  viewer: Viewer,
-  first: Date,
-  cursor: Str,
-  limit: Int,
-) -> store.Page<Summary> {
-  claim @all_belong(result.items, viewer, :scheduled)
-
-  dated = @submissions.all_by(it => it.date).from(first)
-  dated.page(cursor, limit, (id, row) => item_for(viewer, :scheduled, id, row))
+  walk.page(cursor, limit, (id, row) => item_for(viewer, filter, id, row))
 }

@@ -31,7 +31,8 @@ data Indexes {
   constructor: store.Index<Text>,
   waiting: store.Index<Text>,  // by constructor, until it's accepted
   status: store.Index<Text>,
-  date: store.Index<Date>,
+  day: store.Index<Int>,              // its date's day number
+  own_day: store.Index<(Text, Int)>,  // the same, by constructor
   // short ones too, since editors may come to count them as long
   scheduled_answer: store.Index<Text>,
 }
@@ -49,11 +50,16 @@ Indexes is store.Indexes<Text, Submission> {
       if has_status(submission, status) { @status.has(status.name) }
     }
 
+    claim if submission.date is some(date) {
+      @day.has(date.day_number()) and @own_day.has((submission.constructor, date.day_number()))
+    }
+
     @constructor.add(submission.constructor)
     if not submission.is_accepted { @waiting.add(submission.constructor) }
     @status.add(submission.status().name)
     if submission.date is some(date) {
-      @date.add(date)
+      @day.add(date.day_number())
+      @own_day.add((submission.constructor, date.day_number()))
       for answer, _ in answers_of(submission.puzzle.grid) { @scheduled_answer.add(answer) }
     }
   }
