@@ -33,6 +33,9 @@ pub fn State.submission(self, viewer: Viewer, id: Str) -> Submission {
     == (@submissions.row(id) is some(row) and (viewer.is_editor or row.constructor == viewer.id))
   claim if succeeds { @submissions.row(id) == result }
 
+  // The refusal is always the same, so it can't tell a hidden puzzle from a missing one.
+  claim succeeds or (fails error.Error(refusal) and identical(refusal, error.not_found()))
+
   found = error.found(@submissions.get(id))
   if not viewer.may_see(found) { fail error.not_found() }
   found

@@ -39,6 +39,8 @@ fn dismiss(caller: Staff<Text>, request: Request, name: Str) -> Response {
 }
 
 fn set_role(caller: Staff<Text>, request: Request, name: Str, role: Int) -> Response {
+  claim before members.set_role(_, _, _, _, _) { caller.role >= chief_role }
+
   if caller.role < chief_role { fail error.forbidden("only the chief editor may do that") }
   database.write(request, caller, (_, tx) => {
     member = error.found(tx.members.by_name(name))

@@ -206,6 +206,11 @@ pub fn State.withdraw(edit self, tx: Tx, id: Text) {
   claim if succeeds { @submissions.row(id) is none }
   claim @differs_only_at(old self, id)
 
+  // A constructor can't find someone else's puzzle by trying to withdraw it.
+  claim if tx.role < editor_role and (old @submissions).row(id)?.constructor != tx.user_id {
+    fails error.Error(refusal) and identical(refusal, error.not_found())
+  }
+
   found = @submission(writer_for(tx), id)
   if found.constructor != tx.user_id {
     fail error.forbidden("only its constructor may withdraw a puzzle")

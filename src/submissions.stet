@@ -7,7 +7,7 @@ import ./clues { Clues }
 import ./entries { Direction, entries_of }
 import ./grid { Grid, Rows }
 import ./puzzle { Puzzle, Title }
-import ./state { database, Status, Summary, viewer_for }
+import ./state { database, State, Status, Summary, viewer_for }
 
 pub fn add_routes(edit router: http.Router<Text>) {
   router.with(http.Options { max_body: 256 << 10 }, group => group.write("POST /puzzles", submit))
@@ -21,6 +21,10 @@ data NewPuzzle is Json { title: Title, grid: Rows, clues: Clues }
 data Receipt is Json { id: Text }
 
 fn submit(caller: SignedIn<Text>, request: Request, new: NewPuzzle) -> Response {
+  claim before State.submit(_, _, puzzle) {
+    puzzle.title == new.title and puzzle.grid.rows == new.grid and puzzle.clues == new.clues
+  }
+
   sent = Puzzle { title: new.title, grid: Grid { rows: new.grid }, clues: new.clues }
   database.write(request, caller, (state, tx) => {
     Created(Receipt { id: state.submit(edit tx, sent) }).respond()
@@ -41,6 +45,17 @@ data Listing { puzzles: List<Summary>, next: Text? }
 Listing is Json { writes_null = true }
 
 fn list(caller: SignedIn<Text>, request: Request, wanted: Wanted) -> Listing {
+  claim if succeeds {
+    any State.list(_, viewer, status, cursor, limit) returned page {
+      viewer == viewer_for(caller)
+        and status == wanted.status
+        and cursor == wanted.cursor
+        and limit == wanted.limit
+        and result.puzzles == page.items
+        and result.next == page.next
+    }
+  }
+
   database.read(request, state => {
     page = state.list(viewer_for(caller), wanted.status, wanted.cursor, wanted.limit)
     Listing { puzzles: page.items, next: page.next }
@@ -50,6 +65,17 @@ fn list(caller: SignedIn<Text>, request: Request, wanted: Wanted) -> Listing {
 data Period is http.Query { from: Date?, cursor: Text = "", limit: PageSize = 50 }
 
 fn show_schedule(caller: SignedIn<Text>, request: Request, period: Period) -> Listing {
+  claim if succeeds {
+    any State.schedule(_, viewer, from, cursor, limit) returned page {
+      viewer == viewer_for(caller)
+        and (period.from is none or period.from == from)
+        and cursor == period.cursor
+        and limit == period.limit
+        and result.puzzles == page.items
+        and result.next == page.next
+    }
+  }
+
   first = period.from else time.date(Clock.now())
   database.read(request, state => {
     page = state.schedule(viewer_for(caller), first, period.cursor, period.limit)
@@ -75,6 +101,16 @@ data Details {
 Details is Json { writes_null = true }
 
 fn show(caller: SignedIn<Text>, request: Request, id: Str) -> Details {
+  claim if succeeds {
+    any State.submission(_, viewer, asked) returned found {
+      viewer == viewer_for(caller)
+        and asked == id
+        and result.title == found.puzzle.title
+        and result.grid == found.puzzle.grid.rows
+        and result.clues == found.puzzle.clues
+    }
+  }
+
   database.read(request, state => {
     found = state.submission(viewer_for(caller), id)
     Details {
