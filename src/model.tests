@@ -1,0 +1,241 @@
+// Takes generated steps on both the server and a plain list of puzzles, and compares every list and
+// refusal. The model is written from SPEC.md and NOTES.md, and shares none of the server's code.
+import json
+import time
+import server/scenarios { Reply, TestClient, day, move_clock, power_loss, start }
+import ./scenes { logged_in, new_editor, put_date, sign_up, submit_grid, with_server }
+
+// Eve is the editor.
+type Person = ann | bo | eve
+
+// The answers leave out those of three letters, which are never long here.
+table Sample | rows: Str                    | answers: Str {
+  seven      | "SEVEN"                      | "SEVEN"
+  down       | "E I G H T E E N"            | "EIGHTEEN"
+  both       | "EIGHTEEN L######I ELEPHANT" | "EIGHTEEN ELEPHANT"
+  echo       | "SEVEN A###I SEVEN"          | "SEVEN SEVEN"
+}
+
+// In days from today.
+table When   | days: Int {
+  yesterday  | -1
+  today      | 0
+  tomorrow   | 1
+  ninety     | 90
+  ninety_one | 91
+  far        | 182
+}
+
+type Pick = Int where 0 <= it <= 5  // which of the puzzles
+type Letters = Int where 5 <= it <= 9
+
+type Step =
+  | submit(Person, Sample)
+  | withdraw(Person, Pick)
+  | accept(Pick)
+  | schedule(Pick, When)
+  | unschedule(Pick)
+  | set_long(Letters)
+  | next_day
+  | next_season
+  | lose_power
+
+type Steps = List<Step> where it.size <= 12
+
+// Days count from the scene's first.
+data Sent { id: Text, by: Person, sample: Sample, is_accepted: Bool = false, day: Int? = none }
+data Desk { puzzles: List<Sent> = [], long: Int = 8, today: Int = 0 }
+
+fn date_on(number: Int) -> Text {
+  "{time.date(Moment.from_seconds(1_803_859_200) + day * number)}"  // from 2027-03-01
+}
+
+fn Sent.status(self) -> Str {
+  if @day is not none { "scheduled" } else if @is_accepted { "accepted" } else { "submitted" }
+}
+
+// Each as "answer id title date", sorted.
+fn Desk.clashes(self, sent: Sent, on: Int) -> List<Text> {
+  var found = List<Text>()
+  for answer in sent.sample.answers.words() {
+    for other in @puzzles {
+      is_same = other.id == sent.id
+      its_day = if is_same { on } else { other.day else continue }
+      times = other.sample.answers.words().filter(each => each == answer).size
+      if answer.size >= @long
+          and times > (if is_same { 1 } else { 0 })
+          and (its_day - on).abs() <= 90 {
+        found.push_unique("{answer} {other.id} {other.sample.name} {date_on(its_day)}")
+      }
+    }
+  }
+
+  found.sorted()
+}
+
+fn clashes_in(reply: Reply) -> List<Text> {
+  fields = ["answer", "puzzle", "title", "date"]
+  List
+    .filled_by(reply.int_at("clashes.size"), i => {
+      fields.map(field => reply.text_at("clashes.{i}.{field}")).join(" ")
+    })
+    .sorted()
+}
+
+// The refusal's code, or "" if there was none.
+fn error_in(reply: Reply) -> Text {
+  if reply.status() < 300 { "" } else { reply.text_at("error") }
+}
+
+fn Desk.set_day(edit self, at: Int, wanted: Int?, reply: Reply) {
+  sent = copy @puzzles[at]
+  clashes = if wanted is some(on) { @clashes(sent, on) } else { [] }
+  expected = if wanted == sent.day {
+    ""
+  } else if not sent.is_accepted {
+    "not_accepted"
+  } else if sent.day is some(ran) and ran <= @today {
+    "already_run"
+  } else if wanted is some(on) and on < @today {
+    "date_passed"
+  } else if not clashes.is_empty() {
+    "clash"
+  } else {
+    ""
+  }
+
+  expect error_in(reply) == expected
+  if expected == "" { @puzzles[at].day = wanted }
+  if expected == "clash" {
+    expect reply.text_at("puzzle") == sent.id and clashes_in(reply) == clashes
+  }
+}
+
+fn Desk.set_long(edit self, letters: Int, reply: Reply) {
+  proposed = Desk { ..self, long: letters }
+  faults = @puzzles.filter_map(sent => {
+    on = try sent.day
+    clashes = proposed.clashes(sent, on)
+    if on > @today and not clashes.is_empty() { (sent.id, clashes) } else { none }
+  })
+
+  if faults.is_empty() {
+    expect reply.status() == 204
+    @long = letters
+  } else {
+    expect faults.has((reply.text_at("puzzle"), clashes_in(reply)))
+  }
+}
+
+fn Desk.take_step(edit self, edit clients: List<TestClient>, step: Step) {
+  eve = copy clients[Int(Person.eve)]
+  match step {
+    :submit(by, sample) => {
+      reply = submit_grid(clients[Int(by)], sample.name, sample.rows.words().map(row => Text(row)))
+      @puzzles.push(Sent { id: reply.text_at("id"), by, sample })
+    }
+    :withdraw(by, pick) => {
+      sent = copy @puzzles[pick % @puzzles.size]
+      expected = if sent.by != by {
+        if by is :eve { 403 } else { 404 }
+      } else if sent.is_accepted {
+        409
+      } else {
+        204
+      }
+
+      expect clients[Int(by)].delete("/puzzles/{sent.id}").status() == expected
+      if expected == 204 { @puzzles.retain(other => other.id != sent.id) }
+    }
+    :accept(pick) => {
+      edit sent = @puzzles[pick % @puzzles.size]
+      expect eve.post("/puzzles/{sent.id}/accept", "").status() == 204
+      sent.is_accepted = true
+    }
+    :schedule(pick, when) => {
+      (at, on) = (pick % @puzzles.size, @today + when.days)
+      @set_day(at, on, put_date(eve, @puzzles[at].id, date_on(on)))
+    }
+    :unschedule(pick) => {
+      at = pick % @puzzles.size
+      @set_day(at, none, eve.delete("/puzzles/{@puzzles[at].id}/date"))
+    }
+    :set_long(letters) => {
+      @set_long(
+        letters,
+        eve.put("/long-answers", json.object().put("min_letters", letters).finish()),
+      )
+    }
+    :next_day | :next_season => {
+      days = if step is :next_day { 1 } else { 90 }
+      move_clock(day * days)
+      @today += days
+      clients = Person.all.map(person => logged_in(person.name))  // since tokens run out
+    }
+    :lose_power => {
+      power_loss()
+      start([])
+    }
+  }
+}
+
+// Reads the list two at a time, and expects just these puzzles, in this order.
+fn expect_list(client: TestClient, path: Str, expected: [Sent]) {
+  var cursor = "", shown = List<Text>()
+  loop {
+    page = client.get("{path}limit=2&cursor={cursor}")
+    for i in 0..page.int_at("puzzles.size") {
+      fields = ["id", "byline", "title", "status"].map(field => page.text_at("puzzles.{i}.{field}"))
+      shown.push("{fields.join(" ")} {page.json_at("puzzles.{i}.date")}")
+    }
+
+    if page.json_at("next") == "null" { break }
+    cursor = page.text_at("next")
+  }
+
+  expect shown == expected.map(sent => {
+    date = if sent.day is some(on) { json.quote(date_on(on)) } else { "null" }
+    "{sent.id} {sent.by.name} {sent.sample.name} {sent.status()} {date}"
+  })
+}
+
+fn Desk.expect_lists(self, person: Person, client: TestClient) {
+  seen = @puzzles.filter(sent => person is :eve or sent.by == person)
+  expect_list(client, "/puzzles?", seen)
+  for status in ["submitted", "accepted", "scheduled"] {
+    expect_list(client, "/puzzles?status={status}&", seen.filter(sent => sent.status() == status))
+  }
+
+  dated = seen.filter(sent => sent.day is not none).sorted_by(sent => sent.day else 0)
+  expect_list(client, "/schedule?from={date_on(0)}&", dated)
+  expect_list(client, "/schedule?", dated.filter(sent => sent.day is some(on) and on >= @today))
+}
+
+// Every run begins with these, so that a few more steps can reach a clash.
+const opening: List<Step> = [
+  :submit(:ann, :down),
+  :submit(:bo, :both),
+  :submit(:bo, :seven),
+  :submit(:ann, :seven),
+  :submit(:ann, :echo),
+  :accept(0),
+  :accept(1),
+  :accept(2),
+  :accept(3),
+  :schedule(0, :tomorrow),
+  :schedule(2, :today),
+  :schedule(3, :ninety),
+]
+
+test "the server agrees with a plain list of puzzles" (steps: Steps) with scenarios {
+  set_time_limit(2m)
+  with_server(() => {
+    var clients: List<TestClient> = [sign_up("ann"), sign_up("bo"), new_editor("eve")]
+    var desk = Desk {}
+    for step in opening { desk.take_step(edit clients, step) }
+    for step in steps {
+      desk.take_step(edit clients, step)
+      for person in Person.all { desk.expect_lists(person, clients[Int(person)]) }
+    }
+  })
+}
