@@ -9,6 +9,7 @@
   is refused, with the clash, until one of the puzzles is moved. A clash between puzzles that have
   both run already can't be mended, so it doesn't stand in the way.
 - **When has a puzzle run?** From the start of its date in UTC, since the spec names no time zone.
+  That goes by the server's clock, so setting it back to an earlier day reopens the dates after that.
 - **Can editors turn a puzzle down?** The spec only has them accept, so there's no route for that,
   or for undoing an acceptance. A puzzle waits until it's accepted or withdrawn.
 
@@ -23,6 +24,7 @@
 5. Only editors accept puzzles, give them dates and say how many letters count as long.
 6. A puzzle that has run keeps its date, so its answers go on counting against later ones.
 7. Once my puzzle is accepted, it stays accepted, and nobody can remove it.
+8. A list has every puzzle that I may see and asked for, and no others.
 
 ## Other rules
 - Several puzzles may share a date, if they share no long answer.
@@ -35,5 +37,6 @@
 - A title has up to 200 characters, a clue up to 500, and a whole submission up to 256 KiB.
 - A constructor may have 100 puzzles waiting to be accepted. One more gets 409.
 - Someone else's puzzle gets 404 from a constructor, as if it didn't exist.
+- A puzzle that's moved while someone pages through the schedule may be on two pages, or on none.
 - Editors may submit puzzles too, and accept their own.
 - A token lasts 30 days. The chief can't be dismissed.

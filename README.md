@@ -60,25 +60,51 @@ the `puzzle` at fault and lists its `clashes`, each with the `answer` and the ot
 
 ## What's proved, and what's tested
 
-These are proved, taking the store's word for how it keeps rows and runs changes one at a time:
+These are proved of every change that any route makes, taking the store's word for how it keeps rows
+and runs changes one at a time:
 
 - No change makes a long answer run twice within ninety days. The one exception is that a smaller
   `min_letters` may turn up a repeat between puzzles that have both run already.
-- An editor can give any date from today on to an accepted puzzle that hasn't run, unless it clashes.
-  The clashes that are found are exactly the real ones, each with its answer and the puzzle's id.
-- A new `min_letters` is refused exactly when a puzzle that hasn't run would have a clash.
-- A puzzle passes the grid checks exactly when it looks the same after a half turn, any two of its
-  letters connect, and each answer has one rightly numbered clue, with none left over. No other
-  puzzle is saved.
-- A saved puzzle's grid, clues, title and constructor never change. Only editors accept puzzles, set
-  dates and set `min_letters`. A date that has come, by the server's clock, is never changed.
-- The lookups behind the three routes that read puzzles give a constructor only their own.
+- Only a puzzle that passes the grid checks is saved, and its grid, clues, title and constructor
+  never change.
+- Only editors accept puzzles, set dates and set `min_letters`.
+- An acceptance is never undone, and an accepted puzzle is never removed.
+- A date that has come is never changed. It comes at midnight UTC, by the server's clock.
 
-Only tested: reading requests and writing replies, including the titles and dates in a clash and the
-square or number that a grid's refusal names; signing in and appointing editors; working out today's
-date; that lists leave nothing out; editors acting at once; crashes and full disks; and, on the built
-server, the largest puzzles and five years of schedule. The quota of waiting puzzles is checked on
-every change.
+These are proved of the functions behind the routes:
+
+- A puzzle passes the grid checks exactly when it looks the same after a half turn, any two of its
+  letters connect, and each answer has one rightly numbered clue, with none left over. The square or
+  number that a refusal names is only tested.
+- An editor can accept any puzzle, and take any that hasn't run off the schedule. A constructor can
+  withdraw their own until it's accepted. Each does just that, and leaves the other puzzles alone.
+- An editor can give any date from today on to an accepted puzzle that hasn't run, unless it clashes.
+  A new `min_letters` is refused exactly when a puzzle that hasn't run would have a clash.
+- Either refusal names the puzzle at fault and exactly its real clashes, each with the right answer,
+  id, title and date, and its JSON reads back as those. Its `message` is only tested.
+- The three routes that read puzzles give a constructor only their own. Reading or withdrawing
+  someone else's gets the very same refusal as for a puzzle that doesn't exist.
+- Each item of a list is shown as it's saved, and fits the `status` or `from` that was asked for.
+  The rows that are chosen for a list include every puzzle that belongs on it. The store then cuts
+  those into pages, so that the pages come in order and lose nothing is only tested.
+- Only the chief can use the routes that appoint and dismiss editors.
+
+The quota of waiting puzzles is checked at run time, on every change. It can still refuse a sound
+puzzle, as a full disk can refuse any change.
+
+Only tested:
+
+- Reading requests and writing the other replies, with the limits on a title, a clue and a body.
+- That the routes which accept, withdraw, schedule and set `min_letters` pass on what was asked and
+  send back the outcome, and that the schedule starts today if there's no `from`. src/model.tests
+  compares those, and every page of every list, with a plain list of puzzles.
+- Signing in, a token's 30 days, and that an appointment or a dismissal takes effect.
+- That no reply to another constructor, down to a list's `next`, depends on someone's waiting or
+  scheduled puzzle. Nothing checks how long a reply takes, or the counter that orders ids which are
+  made at the same moment.
+- Editors acting at once, crashes and full disks.
+- On the built server, the largest puzzles and five years of schedule.
 
 To read the code, start at src/puzzle.stet for the grid checks, src/clashes.stet for the ninety-day
-rule, and src/state.stet for the data and the rules that every change follows.
+rule, src/lists.stet for the lists, and src/state.stet for the data and the rules that every change
+follows.
