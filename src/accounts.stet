@@ -31,16 +31,18 @@ fn log_out(caller: SignedIn<Text>, request: Request) -> Response {
 }
 
 fn appoint(caller: Staff<Text>, request: Request, name: Str) -> Response {
+  claim before members.set_role(_, _, _, _, _) { caller.role >= chief_role > editor_role }
+
   set_role(caller, request, name, editor_role)
 }
 
 fn dismiss(caller: Staff<Text>, request: Request, name: Str) -> Response {
+  claim before members.set_role(_, _, _, _, _) { caller.role >= chief_role > editor_role }
+
   set_role(caller, request, name, constructor_role)
 }
 
 fn set_role(caller: Staff<Text>, request: Request, name: Str, role: Int) -> Response {
-  claim before members.set_role(_, _, _, _, _) { caller.role >= chief_role }
-
   if caller.role < chief_role { fail error.forbidden("only the chief editor may do that") }
   database.write(request, caller, (_, tx) => {
     member = error.found(tx.members.by_name(name))
