@@ -27,6 +27,18 @@ test "only the chief appoints and dismisses editors" with scenarios {
   })
 }
 
+test "the chief can appoint and dismiss someone whose name is an email address" with scenarios {
+  with_server(() => {
+    id = submit_ring(sign_up("ann"), "Ring").text_at("id")
+    (eve, chief) = (sign_up("eve@example.com"), logged_in("chief"))
+    expect chief.put("/editors/eve@example.com", "").status() == 204
+    expect eve.get("/puzzles/{id}").status() == 200
+
+    expect chief.delete("/editors/eve@example.com").status() == 204
+    expect eve.get("/puzzles/{id}").status() == 404
+  })
+}
+
 test "a token lasts 30 days, whether or not it's used, and across a restart" with scenarios {
   with_server(() => {
     (busy, idle, forgotten) = (sign_up("ann"), logged_in("ann"), logged_in("ann"))
