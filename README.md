@@ -49,6 +49,9 @@ A grid is a rectangle of up to 50 by 50, written as rows of capitals from A to Z
 | `PUT`, `DELETE /editors/:name` | the chief | Appoints or dismisses an editor |
 | `GET /healthz` | anyone | Says whether the server is up |
 
+Anyone can join under any free name, even someone else's email address. So before you appoint an
+editor, ask them which name they joined under.
+
 Editors see every puzzle, and constructors only their own. A list takes a `limit` of up to 200, and
 its `next` is the `cursor` for the following page. A write may be retried under an `Idempotency-Key`.
 

@@ -45,7 +45,9 @@ fn dismiss(caller: Staff<Text>, request: Request, name: Str) -> Response {
 fn set_role(caller: Staff<Text>, request: Request, name: Str, role: Int) -> Response {
   if caller.role < chief_role { fail error.forbidden("only the chief editor may do that") }
   database.write(request, caller, (_, tx) => {
-    member = error.found(tx.members.by_name(name))
+    // `by_name` would miss a name with an @, since the desk confirms no addresses. No name here
+    // proves who has it, so the chief has to ask the person which one they joined under.
+    member = error.found(tx.members.any_by_name(name))
     members.set_role(edit tx, member.id, role, members.as_staff(caller), database)
     http.empty(204)
   })
