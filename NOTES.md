@@ -39,4 +39,5 @@
 - Someone else's puzzle gets 404 from a constructor, as if it didn't exist.
 - A puzzle that's moved while someone pages through the schedule may be on two pages, or on none.
 - Editors may submit puzzles too, and accept their own.
-- A token lasts 30 days. The chief can't be dismissed.
+- A token lasts 30 days. A member has up to 20, and one more login ends the least recently used.
+- Names that differ only in case are the same name. The chief can't be dismissed.

@@ -1,4 +1,4 @@
-import server/scenarios { anonymous, as_user, day, kill, minute, move_clock, start }
+import server/scenarios { TestClient, anonymous, as_user, day, kill, minute, move_clock, start }
 import ./scenes { new_editor, logged_in, sign_up, submit_ring, with_server }
 
 test "an editor sees every submission, until they're dismissed" with scenarios {
@@ -58,6 +58,23 @@ test "a token lasts 30 days, whether or not it's used, and across a restart" wit
     }
 
     expect logged_in("ann").get("/puzzles/{id}").status() == 200
+  })
+}
+
+test "a member has up to 20 tokens, and one more ends the least recently used" with scenarios {
+  with_server(() => {
+    var clients: List<TestClient> = [sign_up("ann")]
+    for _ in 1..20 {
+      move_clock(minute)
+      clients.push(logged_in("ann"))
+    }
+
+    move_clock(day)
+    expect clients[0].get("/puzzles").status() == 200
+    clients.push(logged_in("ann"))
+    for i, client in clients {
+      expect client.get("/puzzles").status() == if i == 1 { 401 } else { 200 }
+    }
   })
 }
 
