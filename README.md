@@ -77,8 +77,9 @@ and runs changes one at a time:
 These are proved of the functions behind the routes:
 
 - A puzzle passes the grid checks exactly when it looks the same after a half turn, any two of its
-  letters connect, and each answer has one rightly numbered clue, with none left over. The square or
-  number that a refusal names is only tested.
+  letters connect, and each answer has one rightly numbered clue, with none left over. The check that's
+  blamed is one that it really fails. The refusal's words, with their square or number, are only
+  tested.
 - An editor can accept any puzzle, and take any that hasn't run off the schedule. A constructor can
   withdraw their own until it's accepted. Each does just that, and leaves the other puzzles alone.
 - An editor can give any date from today on to an accepted puzzle that hasn't run, unless it clashes.
@@ -90,7 +91,8 @@ These are proved of the functions behind the routes:
 - Each item of a list is shown as it's saved, and fits the `status` or `from` that was asked for.
   The rows that are chosen for a list include every puzzle that belongs on it. The store then cuts
   those into pages, so that the pages come in order and lose nothing is only tested.
-- Only the chief can use the routes that appoint and dismiss editors.
+- Only the chief can use the routes that appoint and dismiss editors. The first gives no role but an
+  editor's, and the second gives only a lower one.
 
 The quota of waiting puzzles is checked at run time, on every change. It can still refuse a sound
 puzzle, as a full disk can refuse any change.
@@ -101,7 +103,8 @@ Only tested:
 - That the routes which accept, withdraw, schedule and set `min_letters` pass on what was asked and
   send back the outcome, and that the schedule starts today if there's no `from`. src/model.tests
   compares those, and every page of every list, with a plain list of puzzles.
-- Signing in, a token's 30 days, and that an appointment or a dismissal takes effect.
+- Signing in, when a token ends, and that an appointment or a dismissal finds its member and takes
+  effect.
 - That no reply to another constructor, down to a list's `next`, depends on someone's waiting or
   scheduled puzzle. Nothing checks how long a reply takes, or the counter that orders ids which are
   made at the same moment.

@@ -31,13 +31,17 @@ fn log_out(caller: SignedIn<Text>, request: Request) -> Response {
 }
 
 fn appoint(caller: Staff<Text>, request: Request, name: Str) -> Response {
-  claim before members.set_role(_, _, _, _, _) { caller.role >= chief_role > editor_role }
+  claim before members.set_role(_, _, role, _, _) {
+    caller.role >= chief_role > editor_role and role == editor_role
+  }
 
   set_role(caller, request, name, editor_role)
 }
 
 fn dismiss(caller: Staff<Text>, request: Request, name: Str) -> Response {
-  claim before members.set_role(_, _, _, _, _) { caller.role >= chief_role > editor_role }
+  claim before members.set_role(_, _, role, _, _) {
+    caller.role >= chief_role > editor_role and role < editor_role
+  }
 
   set_role(caller, request, name, constructor_role)
 }

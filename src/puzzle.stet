@@ -18,6 +18,12 @@ pub type Fault = not_symmetric(Square) | not_connected(Square) | misnumbered(Mis
 // Returns the first reason that the puzzle can't get in.
 pub fn Puzzle.fault(self) -> Fault? {
   claim (result is none) == @is_sound()
+  claim match result {
+    some(:not_symmetric(_)) => not @grid.is_symmetric()
+    some(:not_connected(_)) => not connection.is_connected(@grid)
+    some(:misnumbered(_)) => not are_numbered(@grid, @clues)
+    none => true
+  }
 
   if @grid.asymmetry() is some(square) { return :not_symmetric(square) }
   if connection.cut_off_letter(@grid) is some(square) { return :not_connected(square) }
