@@ -67,12 +67,13 @@ These are proved of every change that any route makes, taking the store's word f
 and runs changes one at a time:
 
 - No change makes a long answer run twice within ninety days. The one exception is that a smaller
-  `min_letters` may turn up a repeat between puzzles that have both run already.
+  `min_letters` may turn up a repeat between puzzles that have both run already, even today.
 - Only a puzzle that passes the grid checks is saved, and its grid, clues, title and constructor
   never change.
 - Only editors accept puzzles, set dates and set `min_letters`.
 - An acceptance is never undone, and an accepted puzzle is never removed.
-- A date that has come is never changed. It comes at midnight UTC, by the server's clock.
+- A date that has come is never changed. It comes at midnight UTC, by the server's clock, so setting
+  that clock back reopens it.
 
 These are proved of the functions behind the routes:
 
@@ -90,12 +91,12 @@ These are proved of the functions behind the routes:
   someone else's gets the very same refusal as for a puzzle that doesn't exist.
 - Each item of a list is shown as it's saved, and fits the `status` or `from` that was asked for.
   The rows that are chosen for a list include every puzzle that belongs on it. The store then cuts
-  those into pages, so that the pages come in order and lose nothing is only tested.
+  those into pages. It's only tested that the pages come in order and lose nothing.
 - Only the chief can use the routes that appoint and dismiss editors. The first gives no role but an
   editor's, and the second gives only a lower one.
 
 The quota of waiting puzzles is checked at run time, on every change. It can still refuse a sound
-puzzle, as a full disk can refuse any change.
+puzzle, as a full disk or full memory can refuse any change.
 
 Only tested:
 
@@ -106,8 +107,9 @@ Only tested:
 - Signing in, when a token ends, and that an appointment or a dismissal finds its member and takes
   effect.
 - That no reply to another constructor, down to a list's `next`, depends on someone's waiting or
-  scheduled puzzle. Nothing checks how long a reply takes, or the counter that orders ids which are
-  made at the same moment.
+  scheduled puzzle. Two small leaks are known. Someone who already has a hidden puzzle's id can
+  tell that it still exists, since its 404 is slightly slower. And a new id shows how many others
+  were made in the same millisecond.
 - Editors acting at once, crashes and full disks.
 - On the built server, the largest puzzles and five years of schedule.
 
