@@ -8,22 +8,6 @@
 - **What if a password is stolen, or the chief leaves?** No password can be changed. A new
   `CHIEF_PASSWORD` is ignored, and a new `CHIEF_NAME` adds a second chief, who can't dismiss the
   first. There could be a route that changes a password, and a way to retire a chief.
-- **Is day ninety "within ninety days"?** Taken as yes. Two runs of a long answer have to be at
-  least 91 days apart.
-- **Does a puzzle that has one long answer twice run it twice?** Taken as yes, which is the safer
-  reading. It may be submitted and accepted, but it can't be scheduled: it clashes with itself.
-- **What if editors count shorter answers as long, and the schedule then has a clash?** The change
-  is refused, with the clash, until one of the puzzles is moved. A clash between puzzles that have
-  both run already can't be mended, so it doesn't stand in the way. So one editor can raise
-  `min_letters`, give a repeat today's date, and lower it again. Raising it could be kept to the
-  chief, but the spec gives that to editors.
-- **When has a puzzle run?** From the start of its date in UTC, since the spec names no time zone.
-  That goes by the server's clock, so setting it back to an earlier day reopens the dates after that.
-  An editor can then move a puzzle that has run, and its answers stop counting. The desk could save
-  the latest day that it has seen, but a clock that was wrongly set ahead would then close dates
-  for good.
-- **Can editors turn a puzzle down?** The spec only has them accept, so there's no route for that,
-  or for undoing an acceptance. A puzzle waits until it's accepted or withdrawn.
 
 ## Rules that must always hold
 1. A long answer never runs twice within ninety days, whichever puzzle was scheduled first, and
@@ -39,6 +23,14 @@
 8. A list has every puzzle that I may see and asked for, and no others.
 
 ## Other rules
+- Day ninety counts, so two runs of a long answer have to be at least 91 days apart.
+- A grid with one long answer twice clashes with itself. It may be submitted and accepted, but it
+  can't be scheduled.
+- Any editor may raise or lower `min_letters`. Lowering it is refused while a puzzle that hasn't run
+  would clash.
+- A puzzle has run from the start of its date in UTC, by the server's clock, even if that's set back.
+- The two small leaks that README.md names are accepted.
+- There's no turning a puzzle down.
 - Several puzzles may share a date, if they share no long answer.
 - A puzzle can be given today's date, which is then final, but not an earlier one.
 - Giving a puzzle the date that it already has, or accepting it again, succeeds and changes nothing.
