@@ -1,6 +1,6 @@
 #!/usr/bin/env python3
 """Tries the built server on what a simulation can't show: the largest puzzles, years of schedule,
-editors on several cores, and a real kill."""
+editors on several cores, a real kill, and memory that's full of junk."""
 import datetime
 import json
 import os
@@ -16,8 +16,8 @@ PASSWORD = "a long password"
 rng = random.Random(1)
 
 
-def start():
-    settings = {**os.environ, "CHIEF_NAME": "chief", "CHIEF_PASSWORD": PASSWORD}
+def start(**changes):
+    settings = {**os.environ, "CHIEF_NAME": "chief", "CHIEF_PASSWORD": PASSWORD, **changes}
     with open("server.log", "ab") as log:
         process = subprocess.Popen(
             [os.environ["PROGRAM"]], env=settings, stdout=subprocess.PIPE, stderr=log)
@@ -38,6 +38,10 @@ def call(token, method, path, body=None, expected=None):
     text = reply.read()
     assert expected in (None, reply.status), (method, path, reply.status, text[:200])
     return reply.status, json.loads(text) if text else None
+
+
+def token_from(path, name):
+    return call(None, "POST", path, {"name": name, "password": PASSWORD})[1]["token"]
 
 
 def puzzle(rows):
@@ -79,12 +83,17 @@ def put_date(editor, puzzle_id, days_ahead, expected=None):
     return call(editor, "PUT", f"/puzzles/{puzzle_id}/date", {"date": str(date)}, expected)
 
 
-def try_largest_puzzles(editor):
-    # About a thousand answers, with clues that fill the body.
+def largest_puzzle():
+    """About a thousand answers, with clues that fill the body."""
     crowded = puzzle(random_grid(50, lambda row, column: (row + 2 * column) % 5 == 1))
     padding = (MAX_BODY - len(json.dumps(crowded))) // len(crowded["clues"])
     for clue in crowded["clues"]:
         clue["text"] += "x" * padding
+    return crowded
+
+
+def try_largest_puzzles(editor):
+    crowded = largest_puzzle()
     puzzle_id = accepted(editor, crowded)
     assert call(editor, "GET", f"/puzzles/{puzzle_id}")[1]["clues"] == crowded["clues"]
     put_date(editor, puzzle_id, 10, 204)
@@ -122,6 +131,29 @@ def try_a_race(editor):
     return [each for each, status in zip(ids, statuses) if status == 409]
 
 
+def fill_memory(constructor):
+    """Has strangers send junk until the constructor's small puzzle is refused. Returns their names."""
+    junk, strangers = largest_puzzle(), []
+    while call(constructor, "POST", "/puzzles", puzzle(["CAT"]))[0] != 507:
+        assert len(strangers) < 50, "the memory never filled"
+        strangers.append(f"stranger{len(strangers)}")
+        token = token_from("/join", strangers[-1])
+        for _ in range(100):
+            if call(token, "POST", "/puzzles", junk)[0] == 507:
+                break
+    return strangers
+
+
+def try_clearing_junk():
+    ann, eve = token_from("/join", "ann"), token_from("/join", "eve")
+    call(token_from("/login", "chief"), "PUT", "/editors/eve", expected=204)
+    for name in fill_memory(ann):
+        call(eve, "PUT", f"/shut-out/{name}", expected=204)
+    call(ann, "POST", "/puzzles", puzzle(["CAT"]), 201)
+    left = call(eve, "GET", "/puzzles?limit=200", expected=200)[1]["puzzles"]
+    assert {each["byline"] for each in left} == {"ann"}
+
+
 server = start()
 try:
     chief = call(None, "POST", "/login", {"name": "chief", "password": PASSWORD}, 200)[1]["token"]
@@ -137,5 +169,8 @@ try:
 
     server.terminate()
     assert server.wait(20) == 0
+
+    server = start(DATA="flooded", STET_MEMORY="512M")
+    try_clearing_junk()
 finally:
     server.kill()

@@ -1,0 +1,93 @@
+// Shutting a constructor out, and letting them back in.
+import tasks
+import server/scenarios { anonymous, power_loss, start }
+import ./scenes { logged_in, new_editor, put_date, sign_up, submit_ring, try_login, with_server }
+
+test "shutting out removes a constructor's waiting puzzles and no others, and keeps them out"
+    with scenarios {
+  with_server(() => {
+    (ann, bob, eve) = (sign_up("ann"), sign_up("bob"), new_editor("eve"))
+    ids = List.filled_by(4, i => submit_ring(ann, "Ann's {i}").text_at("id"))
+    for id in ids[2..] { expect eve.post("/puzzles/{id}/accept", "").status() == 204 }
+    expect put_date(eve, ids[3], "2027-06-01").status() == 204
+    kept = [ids[2], ids[3], submit_ring(bob, "Bob's").text_at("id")]
+    shown = kept.map(id => eve.get("/puzzles/{id}").body)
+
+    expect eve.put("/shut-out/ANN", "").status() == 204
+    for _ in 0..2 {
+      listed = eve.get("/puzzles")
+      expect List.filled_by(listed.int_at("puzzles.size"), i => listed.text_at("puzzles.{i}.id"))
+        == kept
+      expect kept.map(id => eve.get("/puzzles/{id}").body) == shown
+      expect ann.get("/puzzles").status() == 401
+      expect try_login("ann", "ann password").status() == 403
+      expect anonymous().post("/join", "name=ann&password=a+new+password", :form).status() == 409
+      power_loss()
+      start([])
+    }
+
+    expect eve.delete("/shut-out/ann").status() == 204
+    own = logged_in("ann").get("/puzzles")
+    expect own.int_at("puzzles.size") == 2
+    expect own.text_at("puzzles.0.id") == ids[2] and own.text_at("puzzles.1.id") == ids[3]
+    expect ann.get("/puzzles").status() == 401
+  })
+}
+
+test "only an editor shuts out or lets in, and only a constructor" with scenarios {
+  with_server(() => {
+    (ann, bob, eve, chief) = (sign_up("ann"), sign_up("bob"), new_editor("eve"), logged_in("chief"))
+    for (client, name, status) in [
+      (bob, "ann", 403),
+      (bob, "nobody", 403),
+      (eve, "eve", 403),
+      (eve, "chief", 403),
+      (eve, "nobody", 404),
+      (chief, "eve", 403),
+      (chief, "chief", 403),
+    ] {
+      expect client.put("/shut-out/{name}", "").status() == status
+      expect client.delete("/shut-out/{name}").status() == status
+    }
+
+    for client in [ann, bob, eve, chief] { expect client.get("/puzzles").status() == 200 }
+  })
+}
+
+test "a repeat changes nothing, and someone who is shut out can't be appointed" with scenarios {
+  with_server(() => {
+    (eve, chief, name) = (new_editor("eve"), logged_in("chief"), "zed@example.com")
+    _ = sign_up(name)
+    for _ in 0..2 { expect eve.put("/shut-out/{name}", "").status() == 204 }
+    refused = chief.put("/editors/{name}", "")
+    expect refused.status() == 409 and refused.text_at("error") == "shut_out"
+
+    expect eve.delete("/shut-out/{name}").status() == 204
+    zed = logged_in(name)
+    id = submit_ring(zed, "Ring").text_at("id")
+    expect eve.delete("/shut-out/{name}").status() == 204
+    expect zed.get("/puzzles/{id}").status() == 200
+    expect chief.put("/editors/{name}", "").status() == 204
+  })
+}
+
+test "a puzzle that's sent while its constructor is being shut out doesn't stay" with scenarios {
+  set_time_limit(2m)
+  place = each(0, 10, 20)  // of Eve's request among Ann's twenty
+  with_server(() => {
+    (ann, eve) = (sign_up("ann"), new_editor("eve"))
+    statuses = simulate(only: [], () => tasks.map_index(21, i => {
+      if i == place {
+        eve.put("/shut-out/ann", "").status()
+      } else {
+        submit_ring(ann, "Junk").status()
+      }
+    }))
+
+    for i, status in statuses {
+      expect if i == place { status == 204 } else { status is 201 | 401 }
+    }
+
+    expect eve.get("/puzzles?status=submitted").int_at("puzzles.size") == 0
+  })
+}
