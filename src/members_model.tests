@@ -1,0 +1,156 @@
+// Takes generated steps on both the server and a plain list of members. After each, it tries every
+// token that was ever given out, and compares the puzzles. The model is written from NOTES.md and
+// README.md, and shares none of the server's code.
+import server/scenarios { TestClient, as_user, power_loss, start }
+import ./scenes { logged_in, sign_up, submit_ring, try_login, with_server }
+
+type Person = ann | bo | eve | chief
+type Rank = constructor | editor | chief
+
+type Step =
+  | log_in(Person)
+  | submit(Person)
+  | accept_oldest(Person)  // of their waiting puzzles
+  | shut_out(by: Person, whom: Person)
+  | let_in(by: Person, whom: Person)
+  | appoint(by: Person, whom: Person)
+  | dismiss(by: Person, whom: Person)
+  | lose_power
+
+type Steps = List<Step> where it.size <= 10
+
+data Member { rank: Rank = :constructor, is_shut_out: Bool = false }
+data Token { owner: Person, client: TestClient, is_ended: Bool = false }
+data Sent { id: Text, by: Person, is_accepted: Bool = false }
+
+data Desk {
+  members: Map<Person, Member> = Map(),
+  tokens: List<Token> = [],
+  puzzles: List<Sent> = [],
+}
+
+// Returns none if they're shut out.
+fn Desk.log_in(edit self, person: Person) -> TestClient? {
+  reply = try_login(person.name, "{person.name} password")
+  expect reply.status() == if @members[person].is_shut_out { 403 } else { 200 }
+  if reply.status() != 200 { return none }
+  client = as_user(person.name).with_login(reply)
+  @tokens.push(Token { owner: person, client })
+  client
+}
+
+fn Desk.client(edit self, person: Person) -> TestClient? {
+  if @tokens.last_where(token => token.owner == person and not token.is_ended) is some(token) {
+    return token.client
+  }
+
+  @log_in(person)
+}
+
+fn Desk.chief_client(edit self) -> TestClient {
+  found = Person.all.first_where(person => @members[person].rank is :chief) else panic("no chief")
+  @client(found) else panic("a chief can't be shut out")
+}
+
+fn Desk.end_tokens(edit self, person: Person) {
+  for edit token in @tokens {
+    if token.owner == person { token.is_ended = true }
+  }
+}
+
+fn Desk.set_shut_out(edit self, by: Person, whom: Person, is_shut_out: Bool) {
+  (client, path) = (@client(by) else return, "/shut-out/{whom.name}")
+  reply = if is_shut_out { client.put(path, "") } else { client.delete(path) }
+  is_allowed = @members[by].rank is not :constructor and @members[whom].rank is :constructor
+  expect reply.status() == if is_allowed { 204 } else { 403 }
+  if not is_allowed { return }
+  @members[whom].is_shut_out = is_shut_out
+  if is_shut_out {
+    @end_tokens(whom)
+    @puzzles.retain(sent => sent.by != whom or sent.is_accepted)
+  }
+}
+
+fn Desk.set_rank(edit self, by: Person, whom: Person, rank: Rank) {
+  (client, path) = (@client(by) else return, "/editors/{whom.name}")
+  reply = if rank is :editor { client.put(path, "") } else { client.delete(path) }
+  expected = if @members[by].rank is not :chief or @members[whom].rank is :chief {
+    403
+  } else if rank is :editor and @members[whom].is_shut_out {
+    409
+  } else {
+    204
+  }
+
+  expect reply.status() == expected
+  if expected == 204 { @members[whom].rank = rank }
+}
+
+fn Desk.take_step(edit self, step: Step) {
+  match step {
+    :log_in(person) => _ = @log_in(person)
+    :submit(by) => {
+      client = @client(by) else return
+      @puzzles.push(Sent { id: submit_ring(client, "Ring").text_at("id"), by })
+    }
+    :accept_oldest(by) => {
+      at = @puzzles.find_where(sent => sent.by == by and not sent.is_accepted) else return
+      expect @chief_client().post("/puzzles/{@puzzles[at].id}/accept", "").status() == 204
+      @puzzles[at].is_accepted = true
+    }
+    :shut_out(by, whom) => @set_shut_out(by, whom, true)
+    :let_in(by, whom) => @set_shut_out(by, whom, false)
+    :appoint(by, whom) => @set_rank(by, whom, :editor)
+    :dismiss(by, whom) => @set_rank(by, whom, :constructor)
+    :lose_power => {
+      power_loss()
+      start([])
+    }
+  }
+}
+
+fn Desk.expect_agreement(edit self) {
+  for token in @tokens {
+    is_editor = @members[token.owner].rank is not :constructor
+    expect token.client.get("/long-answers").status()
+      == if token.is_ended { 401 } else if is_editor { 200 } else { 403 }
+  }
+
+  listed = @chief_client().get("/puzzles")
+  shown = List.filled_by(listed.int_at("puzzles.size"), i => {
+    (listed.text_at("puzzles.{i}.id"), listed.text_at("puzzles.{i}.status") == "accepted")
+  })
+
+  expect shown == @puzzles.map(sent => (sent.id, sent.is_accepted))
+}
+
+// Every run begins with these, so that there's something to lose.
+const opening: List<Step> = [
+  :appoint(:chief, :eve),
+  :log_in(:ann),
+  :submit(:ann),
+  :submit(:ann),
+  :submit(:ann),
+  :accept_oldest(:ann),
+  :submit(:bo),
+  :submit(:eve),
+  :submit(:chief),
+]
+
+test "the server agrees with a plain list of members" (steps: Steps) with scenarios {
+  set_time_limit(2m)
+  with_server(() => {
+    var desk = Desk {}
+    for person in Person.all {
+      client = if person is :chief { logged_in("chief") } else { sign_up(person.name) }
+      desk.members[person] = Member { rank: if person is :chief { :chief } else { :constructor } }
+      desk.tokens.push(Token { owner: person, client })
+    }
+
+    for step in opening { desk.take_step(step) }
+    for step in steps {
+      desk.take_step(step)
+      desk.expect_agreement()
+    }
+  })
+}
