@@ -1,10 +1,6 @@
 # Notes
 
 ## Open questions about the spec
-- **Who may join, and who clears out junk?** Anyone may join, and only its constructor can remove a
-  waiting puzzle. Each account can keep about 30 MB waiting, so a stranger with enough accounts can
-  fill the server's memory, and then everyone's submissions get 507. Editors could be allowed to
-  remove waiting puzzles, or joining could take an invitation.
 - **What if a password is stolen, or the chief leaves?** No password can be changed. A new
   `CHIEF_PASSWORD` is ignored, and a new `CHIEF_NAME` adds a second chief, who can't dismiss the
   first. There could be a route that changes a password, and a way to retire a chief.
@@ -21,6 +17,10 @@
 6. A puzzle that has run keeps its date, so its answers go on counting against later ones.
 7. Once my puzzle is accepted, it stays accepted, and nobody can remove it.
 8. A list has every puzzle that I may see and asked for, and no others.
+9. Shutting someone out leaves none of their puzzles waiting, even one sent at that moment, and
+   touches no other puzzle.
+10. My waiting puzzle is removed only when I withdraw it, or an editor shuts me out.
+11. Once I'm shut out, no earlier token of mine works, even after a restart.
 
 ## Other rules
 - Day ninety counts, so two runs of a long answer have to be at least 91 days apart.
@@ -45,3 +45,5 @@
 - Editors may submit puzzles too, and accept their own.
 - A token lasts 30 days. A member has up to 20, and one more login ends the least recently used.
 - Names that differ only in case are the same name. The chief can't be dismissed.
+- Repeating a shut-out, or letting in someone who isn't shut out, succeeds and changes nothing.
+  Either gets 404 for an unknown name, and 403 for an editor's or the chief's, even from the chief.

@@ -46,6 +46,7 @@ A grid is a rectangle of up to 50 by 50, written as rows of capitals from A to Z
 | `POST /puzzles/:id/accept` | editors | Accepts it |
 | `PUT`, `DELETE /puzzles/:id/date` | editors | Gives it a `date` or moves it, or takes it off the schedule |
 | `GET`, `PUT /long-answers` | editors | `min_letters`, from which an answer counts as long. It starts at 8 |
+| `PUT`, `DELETE /shut-out/:name` | editors | Shuts a constructor out, or lets them log in again |
 | `PUT`, `DELETE /editors/:name` | the chief | Appoints or dismisses an editor |
 | `GET /healthz` | anyone | Says whether the server is up |
 
@@ -60,6 +61,14 @@ A refusal has an `error` and a `message`. A puzzle that can't be read gets 400, 
 `date_passed`, `already_run` or `clash`. That last one, which a new `min_letters` can get too, names
 the `puzzle` at fault and lists its `clashes`, each with the `answer` and the other `puzzle`'s id,
 `title` and `date`.
+
+## Taking the desk back
+
+**From a stranger.** A list shows each puzzle's sender as its `byline`. `PUT /shut-out/:name` removes
+that constructor's waiting puzzles and ends their tokens, even when memory is full. Their accepted
+and scheduled puzzles stay, and so does their name. Their logins get 403 `shut_out`, and appointing
+them gets 409 `shut_out`. `DELETE /shut-out/:name` lets them log in again, but brings back no token
+or puzzle. To shut out an editor, have the chief dismiss them first.
 
 ## What's proved, and what's tested
 

@@ -1,7 +1,8 @@
-// Signing up, getting and giving up a token, and appointing editors.
+// Signing up, getting and giving up a token, appointing editors, and shutting constructors out.
 import error
 import server/http { Anyone, NoLimit, Request, Response, SignedIn, Staff }
-import server/members
+import server/members { Member }
+import server/saved_state { Tx }
 import server/verbs { Verbs }
 import ./state { chief_role, constructor_role, database, editor_role }
 
@@ -9,6 +10,8 @@ pub fn add_routes(edit router: http.Router<Text>) {
   router.write("POST /logout", log_out)
   router.write("PUT /editors/:name", appoint)
   router.write("DELETE /editors/:name", dismiss)
+  router.write("PUT /shut-out/:name", shut_out)
+  router.write("DELETE /shut-out/:name", let_in)
 
   // These hash a password, so they get a longer time limit.
   router.with(members.slow, group => {
@@ -49,10 +52,30 @@ fn dismiss(caller: Staff<Text>, request: Request, name: Str) -> Response {
 fn set_role(caller: Staff<Text>, request: Request, name: Str, role: Int) -> Response {
   if caller.role < chief_role { fail error.forbidden("only the chief editor may do that") }
   database.write(request, caller, (_, tx) => {
-    // `by_name` would miss a name with an @, since the desk confirms no addresses. No name here
-    // proves who has it, so the chief has to ask the person which one they joined under.
-    member = error.found(tx.members.any_by_name(name))
+    member = member_named(tx, name)
+    if member.disabled and role >= editor_role {
+      fail error.conflict("that member is shut out", code: "shut_out")
+    }
+
     members.set_role(edit tx, member.id, role, members.as_staff(caller), database)
     http.empty(204)
   })
 }
+
+fn shut_out(caller: Staff<Text>, request: Request, name: Str) -> Response {
+  database.write(request, caller, (desk, tx) => {
+    desk.shut_out(edit tx, member_named(tx, name), members.as_staff(caller))
+    http.empty(204)
+  })
+}
+
+fn let_in(caller: Staff<Text>, request: Request, name: Str) -> Response {
+  database.write(request, caller, (_, tx) => {
+    state.let_in(edit tx, member_named(tx, name), members.as_staff(caller))
+    http.empty(204)
+  })
+}
+
+// `by_name` would miss a name with an @, since the desk confirms no addresses. No name here proves
+// who has it, so the chief has to ask a person which one they joined under.
+fn member_named(tx: Tx, name: Str) -> Member { error.found(tx.members.any_by_name(name)) }

@@ -17,7 +17,9 @@ fn set_up_customer(name: Str) -> Customer {
   Customer {
     people: [constructor],
     staff: [chief],
-    staff_only: ["/editors/*", "/puzzles/:id/accept", "/puzzles/:id/date", "/long-answers"],
+    staff_only: [
+      "/editors/*", "/puzzles/:id/accept", "/puzzles/:id/date", "/long-answers", "/shut-out/*",
+    ],
     leavers: [(spare, spare.new_request("POST", "/logout", ""))],
   }
 }

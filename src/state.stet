@@ -1,10 +1,11 @@
 // The stored data, and the rules that every change to it follows. access.stet says who may see it.
-part access, clashes, lists, schedule
+part access, clashes, lists, schedule, shut_out
 
 import error
 import json { Json }
 import time { Date }
 import server/http
+import server/members { Member, Permission }
 import server/saved_state { Tx }
 import server/store
 import ./answers { answers_of, has_answer, has_answer_twice }
@@ -43,6 +44,11 @@ Indexes is store.Indexes<Text, Submission> {
       @scheduled_answer.has(answer)
         == ((old @scheduled_answer).has(answer)
           or (submission.date is not none and has_answer(submission.puzzle.grid, answer)))
+    }
+
+    claim every member_id: Text {
+      @waiting.has(member_id)
+        == ((old @waiting).has(member_id) or submission.is_waiting_from(member_id))
     }
 
     claim @constructor.has(submission.constructor)
@@ -86,12 +92,14 @@ pub State is saved_state.Stored {
   // This runs after every change. If a rule is broken, nothing is saved.
   fn rules(before: State, after: State, edit tx: Tx) {
     State { submissions, long_answer_size } = after
+    is_editor = tx.role >= editor_role
 
     is_as_sent = submissions.all_changes(before.submissions, (_, was, now) => match (was, now) {
       (none, some(added)) => added.constructor == tx.user_id
       (some(earlier), some(later)) => later
         == Submission { ..earlier, is_accepted: later.is_accepted, date: later.date }
-      (some(withdrawn), none) => withdrawn.constructor == tx.user_id
+      (some(removed), none) =>
+        removed.constructor == tx.user_id or (is_editor and is_shut_out(tx, removed.constructor))
       (none, none) => true
     })
 
@@ -107,7 +115,6 @@ pub State is saved_state.Stored {
     proved require kept_sound
 
     is_size_unchanged = long_answer_size == before.long_answer_size
-    is_editor = tx.role >= editor_role
     are_undecided = submissions.all_changes(before.submissions, (_, was, now) => {
       was?.is_accepted != true and now?.is_accepted != true
     })
@@ -152,7 +159,15 @@ pub State is saved_state.Stored {
       tx.keeps_rule("a new size leaves no upcoming puzzle with a clash", is_size_clear)
     proved require kept_size_clear
 
-    // Anyone can join, so this limits how much one stranger can store. A request may break it.
+    // The library ends a request whose token has ended, even one that's under way.
+    are_kept_out = submissions.all_changes(before.submissions, (_, was, now) => {
+      sender = was?.constructor else now?.constructor else return true
+      not is_shut_out(tx, sender) or submissions.count_by(it => it.waiting, sender) == 0
+    })
+
+    tx.guard_rule("someone who is shut out has no puzzle waiting", are_kept_out)
+
+    // This limits how much one account can store. A request may break it.
     within_quota = submissions.count_by(it => it.waiting, tx.user_id) <= max_waiting
     tx.guard_rule(
       "a constructor has a limited number of puzzles waiting",

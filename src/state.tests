@@ -106,3 +106,43 @@ test "a new size leaves no upcoming puzzle with a clash" {
   expect broken_rule("eve", state => { state.long_answer_size = 3 })
     == "a new size leaves no upcoming puzzle with a clash"
 }
+
+// Returns the rule that stops someone of that role from removing these puzzles. Zed is shut out,
+// and has "junk" and "more junk" waiting. Ann isn't, and has "ring".
+fn rule_against_removing(role: Int, ids: [Str]) -> Text? {
+  var before = State {}, tx = saved_state.fake_tx("eve", Moment.epoch(), role)
+  (ann, zed) = (add_member(edit tx, "ann"), add_member(edit tx, "zed"))
+  members.disable(edit tx, zed, members.allowed_by_app(), database)
+  for id in ["junk", "more junk"] { before.submissions.insert(id, sent_by(zed)) }
+  before.submissions.insert("ring", sent_by(ann))
+  var after = copy before
+  for id in ids { after.submissions.remove(id) }
+  saved_state.run_rules(before, after, edit tx)
+  tx.broken_rule.map(broken => "{broken}")
+}
+
+fn add_member(edit tx: Tx, name: Str) -> Text {
+  members.add_account(edit tx, name, members.no_password(), database).id
+}
+
+test "only an editor removes someone else's puzzle, and only if they're shut out" {
+  rule = "a submission stays as its constructor sent it"
+  expect rule_against_removing(editor_role, ["junk", "more junk"]) is none
+  expect rule_against_removing(constructor_role, ["junk", "more junk"]) == rule
+  expect rule_against_removing(editor_role, ["junk", "more junk", "ring"]) == rule
+}
+
+test "someone who is shut out has no puzzle waiting" {
+  rule = "someone who is shut out has no puzzle waiting"
+  expect rule_against_removing(editor_role, ["junk"]) == rule
+
+  var tx = saved_state.fake_tx("", Moment.epoch())
+  zed = add_member(edit tx, "zed")
+  members.disable(edit tx, zed, members.allowed_by_app(), database)
+  saved_state.act_as(edit tx, zed)
+  before = State {}
+  var after = copy before
+  after.submissions.insert("late", sent_by(zed))
+  saved_state.run_rules(before, after, edit tx)
+  expect tx.broken_rule.map(broken => "{broken}") == rule
+}
