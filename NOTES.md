@@ -45,5 +45,7 @@
 - Editors may submit puzzles too, and accept their own.
 - A token lasts 30 days. A member has up to 20, and one more login ends the least recently used.
 - Names that differ only in case are the same name. The chief can't be dismissed.
+- A join without the right `Join-Code` gets 403 `not_invited`, whatever else is wrong with its name
+  or password. A header that's sent twice isn't the right one.
 - Repeating a shut-out, or letting in someone who isn't shut out, succeeds and changes nothing.
   Either gets 404 for an unknown name, and 403 for an editor's or the chief's, even from the chief.

@@ -36,7 +36,7 @@ A grid is a rectangle of up to 50 by 50, written as rows of capitals from A to Z
 
 | Route | Who | What it does |
 |-|-|-|
-| `POST /join`, `POST /login` | anyone | Takes `name` and `password`, and returns a `token` |
+| `POST /join`, `POST /login` | anyone | Takes `name` and `password`, and returns a `token`. Joining may need a `Join-Code` |
 | `POST /logout` | signed in | Ends that token |
 | `POST /puzzles` | signed in | Submits a `title`, `grid` and `clues`, and returns the `id` |
 | `GET /puzzles?status=` | signed in | Lists puzzles. The optional status is `submitted`, `accepted` or `scheduled` |
@@ -69,6 +69,13 @@ that constructor's waiting puzzles and ends their tokens, even when memory is fu
 and scheduled puzzles stay, and so does their name. Their logins get 403 `shut_out`, and appointing
 them gets 409 `shut_out`. `DELETE /shut-out/:name` lets them log in again, but brings back no token
 or puzzle. To shut out an editor, have the chief dismiss them first.
+
+To keep strangers out, set `JOIN_CODE`, and give it to those you invite. `POST /join` then needs a
+`Join-Code` header that's exactly the same, or it gets 403 `not_invited`. Logins need no code. Choose
+a long, random one, since guesses aren't limited, and with no space at either end, which a header
+can't carry. **Without it anyone may join,** and someone who is shut out can come back under another
+name. Each account can keep about 30 MB waiting, so fifteen fill 512 MB of memory in seconds, and
+everyone's submissions then get 507 until those accounts are shut out.
 
 ## What's proved, and what's tested
 

@@ -1,5 +1,7 @@
 // Signing up, getting and giving up a token, appointing editors, and shutting constructors out.
 import error
+import settings
+import sha256
 import server/http { Anyone, NoLimit, Request, Response, SignedIn, Staff }
 import server/members { Member }
 import server/saved_state { Tx }
@@ -20,8 +22,26 @@ pub fn add_routes(edit router: http.Router<Text>) {
   })
 }
 
+// With no code, anyone may join.
+pub data Invitation { code: settings.Secret? }
+
+fn Invitation.admits(self, sent: [u8]?) -> Bool {
+  claim result == (@code is none or (@code is some(set) and sent == some(Str(set.expose()).bytes)))
+
+  code = @code else return true
+  sent is some(guess) and sha256.constant_time_eq(guess, code.expose())
+}
+
 // server/members limits the rate of these two itself.
 fn join(_: Anyone<NoLimit>, request: Request) -> Response {
+  claim before members.sign_up_by_name(_, _) { last Invitation.admits returned true }
+
+  // A header that's sent twice isn't the code either.
+  sent = request.header_bytes("join-code") catch error.Error { status: 400, .. } { none }
+  if not settings.Given<Invitation>.get().admits(sent) {
+    fail error.forbidden("joining takes the right Join-Code header", code: "not_invited")
+  }
+
   members.sign_up_by_name(request, database)
 }
 

@@ -1,5 +1,7 @@
-import server/scenarios { TestClient, anonymous, as_user, day, kill, minute, move_clock, start }
-import ./scenes { new_editor, logged_in, sign_up, submit_ring, with_server }
+import server/scenarios {
+  Reply, TestClient, anonymous, as_user, day, kill, minute, move_clock, start, write,
+}
+import ./scenes { new_editor, logged_in, sign_up, submit_ring, try_login, with_server }
 
 test "an editor sees every submission, until they're dismissed" with scenarios {
   with_server(() => {
@@ -88,5 +90,41 @@ test "a wrong password or a made-up token gets nobody in" with scenarios {
     expect anonymous().post("/join", "name=chief&password=a+new+password", :form).status() == 409
     expect as_user("bo").with_header("authorization", "Bearer chief").get("/puzzles").status()
       == 401
+  })
+}
+
+fn join_with_code(name: Str, code: Str?) -> Reply {
+  client = if code is some(sent) { anonymous().with_header("Join-Code", sent) } else { anonymous() }
+  client.post("/join", "name={name}&password={name}+password", :form)
+}
+
+test "with a join code set, joining needs exactly that code, and logging in needs none"
+    with scenarios {
+  with_server(() => {
+    _ = sign_up("ann")
+    start(["JOIN_CODE=open-sesame"])
+    for code in [none, some(""), some("Open-Sesame"), some("open"), some("open-sesame2")] {
+      // Nor does the refusal tell a stranger which names are taken.
+      for name in ["cy", "ann"] {
+        refused = join_with_code(name, code)
+        expect refused.status() == 403 and refused.text_at("error") == "not_invited"
+      }
+    }
+
+    twice = "Join-Code: a guess\r\nJoin-Code: open-sesame\r\nContent-Length: 0"
+    replies = write("cy", "POST /join HTTP/1.1\r\nHost: localhost\r\n{twice}\r\n\r\n", 2s)
+    expect replies[0].text_at("error") == "not_invited"
+
+    expect try_login("cy", "cy password").status() == 401
+    expect join_with_code("cy", "open-sesame").status() == 200
+    for name in ["ann", "cy"] { expect logged_in(name).get("/puzzles").status() == 200 }
+  })
+}
+
+test "with an empty join code, anyone may join" with scenarios {
+  with_server(() => {
+    start(["JOIN_CODE="])
+    expect join_with_code("ann", none).status() == 200
+    expect join_with_code("bo", "any code").status() == 200
   })
 }

@@ -31,7 +31,8 @@ fn main() {
 
   // Check the settings first, since opening the data may upgrade it, and that can't be undone.
   http_config.validate(host)
-  with saved_state.Store = database.open() {
+  invitation = accounts.Invitation { code: settings.secret("JOIN_CODE") }
+  with saved_state.Store = database.open(), settings.Given = settings.give(invitation) {
     members.add_admin_from_env("CHIEF_NAME", "CHIEF_PASSWORD", database, role: chief_role)
     cores.each(config.core_count(port), _ => {
       http.serve(
