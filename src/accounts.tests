@@ -1,7 +1,11 @@
+import json
+import tasks
 import server/scenarios {
-  Reply, TestClient, anonymous, as_user, day, kill, minute, move_clock, start, write,
+  Reply, TestClient, anonymous, as_user, day, kill, minute, move_clock, power_loss, start, write,
 }
-import ./scenes { new_editor, logged_in, sign_up, submit_ring, try_login, with_server }
+import ./scenes {
+  new_editor, logged_in, put_password, sign_up, submit_ring, try_login, with_server,
+}
 
 test "an editor sees every submission, until they're dismissed" with scenarios {
   with_server(() => {
@@ -126,5 +130,68 @@ test "with an empty join code, anyone may join" with scenarios {
     start(["JOIN_CODE="])
     expect join_with_code("ann", none).status() == 200
     expect join_with_code("bo", "any code").status() == 200
+  })
+}
+
+test "a new password ends every token, and a refused one changes nothing" with scenarios {
+  with_server(() => {
+    earlier = [sign_up("ann"), logged_in("ann")]
+    expect put_password(anonymous(), "ann password", "a better password").status() == 401
+    expect put_password(earlier[0], "a wrong guess", "a better password").status() == 403
+    for refused in ["", "short", "password", "x".repeat(4_097)] {
+      login = json.object().put("name", "bo").put("password", refused).finish()
+      expect anonymous().post("/join", login).status() == 400
+      expect put_password(earlier[0], "ann password", refused).status() == 400
+    }
+
+    expect earlier[0].put("/password", `{"new_password": "a better password"}`).status() == 400
+    for client in earlier { expect client.get("/puzzles").status() == 200 }
+
+    changed = put_password(earlier[0], "ann password", "a better password")
+    expect changed.status() == 200
+    ann = as_user("ann").with_header("authorization", "Bearer {changed.text_at("token")}")
+    for _ in 0..2 {
+      for client in earlier { expect client.get("/puzzles").status() == 401 }
+      expect ann.get("/puzzles").status() == 200
+      expect try_login("ann", "ann password").status() == 401
+      expect try_login("ann", "a better password").status() == 200
+      power_loss()
+      start([])
+    }
+  })
+}
+
+test "a thief who logs in while the password is being changed keeps no token" with scenarios {
+  thief = each(0, 1)  // which request is theirs
+  with_server(() => {
+    ann = sign_up("ann")
+    replies = simulate(only: [], () => tasks.map_index(2, i => {
+      if i == thief {
+        try_login("ann", "ann password")
+      } else {
+        put_password(ann, "ann password", "a better password")
+      }
+    }))
+
+    expect as_user("ann").with_login(replies[1 - thief]).get("/puzzles").status() == 200
+    if replies[thief].status() != 401 {
+      expect as_user("thief").with_login(replies[thief]).get("/puzzles").status() == 401
+    }
+  })
+}
+
+test "of two who change one password at once, only one succeeds" with scenarios {
+  with_server(() => {
+    clients = [sign_up("ann"), logged_in("ann")]
+    statuses = simulate(only: [], () => tasks.map_index(2, i => {
+      put_password(clients[i], "ann password", "password number {i}").status()
+    }))
+
+    expect statuses.count(status => status == 200) == 1
+    for i, status in statuses {
+      expect try_login("ann", "password number {i}").status()
+        == if status == 200 { 200 } else { 401 }
+      expect clients[i].get("/puzzles").status() == 401
+    }
   })
 }

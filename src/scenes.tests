@@ -66,3 +66,10 @@ pub fn set_clock(wanted: Str) {
   moment = time.parse(wanted) else panic("that isn't a time")
   move_clock(moment - Moment.from_ms(checkpoint().at))
 }
+
+pub fn put_password(client: TestClient, old_password: Str, new_password: Str) -> Reply {
+  client.put(
+    "/password",
+    json.object().put("old_password", old_password).put("new_password", new_password).finish(),
+  )
+}
