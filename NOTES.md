@@ -1,9 +1,8 @@
 # Notes
 
 ## Open questions about the spec
-- **What if a password is stolen, or the chief leaves?** No password can be changed. A new
-  `CHIEF_PASSWORD` is ignored, and a new `CHIEF_NAME` adds a second chief, who can't dismiss the
-  first. There could be a route that changes a password, and a way to retire a chief.
+- **What if the chief leaves?** A new `CHIEF_NAME` adds a second chief, who can't dismiss the first.
+  There could be a way to retire a chief.
 
 ## Rules that must always hold
 1. A long answer never runs twice within ninety days, whichever puzzle was scheduled first, and
@@ -20,7 +19,8 @@
 9. Shutting someone out leaves none of their puzzles waiting, even one sent at that moment, and
    touches no other puzzle.
 10. My waiting puzzle is removed only when I withdraw it, or an editor shuts me out.
-11. Once I'm shut out, no earlier token of mine works, even after a restart.
+11. Once my password is changed or I'm shut out, no earlier token of mine works, even after a
+    restart.
 
 ## Other rules
 - Day ninety counts, so two runs of a long answer have to be at least 91 days apart.
@@ -47,5 +47,6 @@
 - Names that differ only in case are the same name. The chief can't be dismissed.
 - A join without the right `Join-Code` gets 403 `not_invited`, whatever else is wrong with its name
   or password. A header that's sent twice isn't the right one.
+- A new password may be the same as the old one. It still ends every token.
 - Repeating a shut-out, or letting in someone who isn't shut out, succeeds and changes nothing.
   Either gets 404 for an unknown name, and 403 for an editor's or the chief's, even from the chief.

@@ -38,6 +38,7 @@ A grid is a rectangle of up to 50 by 50, written as rows of capitals from A to Z
 |-|-|-|
 | `POST /join`, `POST /login` | anyone | Takes `name` and `password`, and returns a `token`. Joining may need a `Join-Code` |
 | `POST /logout` | signed in | Ends that token |
+| `PUT /password` | signed in | Takes `old_password` and `new_password`, ends all the caller's tokens, and returns a new `token` |
 | `POST /puzzles` | signed in | Submits a `title`, `grid` and `clues`, and returns the `id` |
 | `GET /puzzles?status=` | signed in | Lists puzzles. The optional status is `submitted`, `accepted` or `scheduled` |
 | `GET /puzzles/:id` | signed in | Shows one, with its answers |
@@ -76,6 +77,9 @@ a long, random one, since guesses aren't limited, and with no space at either en
 can't carry. **Without it anyone may join,** and someone who is shut out can come back under another
 name. Each account can keep about 30 MB waiting, so fifteen fill 512 MB of memory in seconds, and
 everyone's submissions then get 507 until those accounts are shut out.
+
+**From a stolen password.** Its owner sends `PUT /password`. A wrong `old_password` gets 403, and a
+`new_password` that joining would refuse gets 400. Neither changes anything.
 
 ## What's proved, and what's tested
 

@@ -1,14 +1,18 @@
 // These tests try every route of the server.
 import server/access_test { Customer }
 import server/request_search
-import server/scenarios { Reply, TestClient, anonymous }
+import server/scenarios { Reply, TestClient, anonymous, as_user }
 import server/two_worlds
-import ./scenes { logged_in, put_date, sign_up, submit_grid, submit_ring, with_server }
+import ./scenes {
+  logged_in, put_date, put_password, sign_up, submit_grid, submit_ring, with_server,
+}
 
 // The next three tests find each route by themselves. If one of them can't make a request work,
 // send that route one here.
 fn set_up_customer(name: Str) -> Customer {
-  (constructor, spare) = (sign_up(name), logged_in(name))
+  password = "{name} password"
+  constructor = as_user(name).with_login(put_password(sign_up(name), password, password))
+  spare = logged_in(name)
   chief = logged_in("chief")
   _ = submit_ring(constructor, "Waiting, by {name}")
   id = submit_ring(constructor, "Accepted, by {name}").text_at("id")

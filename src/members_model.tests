@@ -2,13 +2,14 @@
 // token that was ever given out, and compares the puzzles. The model is written from NOTES.md and
 // README.md, and shares none of the server's code.
 import server/scenarios { TestClient, as_user, power_loss, start }
-import ./scenes { logged_in, sign_up, submit_ring, try_login, with_server }
+import ./scenes { logged_in, put_password, sign_up, submit_ring, try_login, with_server }
 
 type Person = ann | bo | eve | chief
 type Rank = constructor | editor | chief
 
 type Step =
   | log_in(Person)
+  | change_password(Person)
   | submit(Person)
   | accept_oldest(Person)  // of their waiting puzzles
   | shut_out(by: Person, whom: Person)
@@ -19,7 +20,7 @@ type Step =
 
 type Steps = List<Step> where it.size <= 10
 
-data Member { rank: Rank = :constructor, is_shut_out: Bool = false }
+data Member { password: Text, rank: Rank = :constructor, is_shut_out: Bool = false }
 data Token { owner: Person, client: TestClient, is_ended: Bool = false }
 data Sent { id: Text, by: Person, is_accepted: Bool = false }
 
@@ -31,7 +32,7 @@ data Desk {
 
 // Returns none if they're shut out.
 fn Desk.log_in(edit self, person: Person) -> TestClient? {
-  reply = try_login(person.name, "{person.name} password")
+  reply = try_login(person.name, @members[person].password)
   expect reply.status() == if @members[person].is_shut_out { 403 } else { 200 }
   if reply.status() != 200 { return none }
   client = as_user(person.name).with_login(reply)
@@ -56,6 +57,16 @@ fn Desk.end_tokens(edit self, person: Person) {
   for edit token in @tokens {
     if token.owner == person { token.is_ended = true }
   }
+}
+
+fn Desk.change_password(edit self, person: Person) {
+  client = @client(person) else return
+  old_password = copy @members[person].password
+  @members[person].password += "!"
+  reply = put_password(client, old_password, @members[person].password)
+  @end_tokens(person)
+  @tokens.push(Token { owner: person, client: as_user(person.name).with_login(reply) })
+  expect try_login(person.name, old_password).status() == 401
 }
 
 fn Desk.set_shut_out(edit self, by: Person, whom: Person, is_shut_out: Bool) {
@@ -89,6 +100,7 @@ fn Desk.set_rank(edit self, by: Person, whom: Person, rank: Rank) {
 fn Desk.take_step(edit self, step: Step) {
   match step {
     :log_in(person) => _ = @log_in(person)
+    :change_password(person) => @change_password(person)
     :submit(by) => {
       client = @client(by) else return
       @puzzles.push(Sent { id: submit_ring(client, "Ring").text_at("id"), by })
@@ -143,7 +155,11 @@ test "the server agrees with a plain list of members" (steps: Steps) with scenar
     var desk = Desk {}
     for person in Person.all {
       client = if person is :chief { logged_in("chief") } else { sign_up(person.name) }
-      desk.members[person] = Member { rank: if person is :chief { :chief } else { :constructor } }
+      desk.members[person] = Member {
+        password: "{person.name} password",
+        rank: if person is :chief { :chief } else { :constructor },
+      }
+
       desk.tokens.push(Token { owner: person, client })
     }
 
