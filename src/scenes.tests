@@ -1,7 +1,7 @@
 // Helpers for the tests that run the real server on a simulated network, disk and clock.
 import json
 import time
-import server/scenarios { Reply, TestClient, anonymous, as_user, checkpoint, move_clock }
+import server/scenarios { Reply, TestClient, anonymous, as_user, checkpoint, move_clock, start }
 import ./clues { Clue }
 import ./grid { Rows }
 import ./main
@@ -13,6 +13,11 @@ pub fn with_server(scenario: fn()) {
     settings: ["CHIEF_NAME=chief", "CHIEF_PASSWORD=chief password"],
     scenario,
   )
+}
+
+// Restarts the server with these settings.
+pub fn start_with_chief(name: Str, password: Str) {
+  start(["CHIEF_NAME={name}", "CHIEF_PASSWORD={password}"])
 }
 
 pub fn sign_up(name: Str) -> TestClient {

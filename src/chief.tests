@@ -1,0 +1,52 @@
+// Replacing the chief.
+import server/scenarios
+import ./scenes {
+  logged_in, new_editor, sign_up, start_with_chief, submit_ring, try_login, with_server,
+}
+
+test "a new chief replaces the old one, and a name that's taken changes nothing" with scenarios {
+  with_server(() => {
+    (ann, eve, stolen) = (sign_up("ann"), new_editor("eve"), logged_in("chief"))
+    id = submit_ring(stolen, "The old chief's").text_at("id")
+    start_with_chief("dana", "dana password")
+    (former, dana) = (logged_in("chief"), logged_in("dana"))
+
+    for taken in ["dana", "chief", "ann", "EVE"] {
+      start_with_chief(taken, "another password")
+      expect try_login(taken, "another password").status() == 401
+      expect stolen.get("/puzzles").status() == 401
+      for constructor in [ann, former, logged_in("chief")] {
+        expect constructor.get("/long-answers").status() == 403
+        expect constructor.delete("/editors/eve").status() == 403
+      }
+
+      expect former.get("/puzzles/{id}").status() == 200
+      expect eve.get("/long-answers").status() == 200
+      expect eve.put("/editors/ann", "").status() == 403
+      expect dana.delete("/editors/chief").status() == 204
+    }
+  })
+}
+
+test "a new chief whose password is refused replaces nobody, and can be tried again"
+    with scenarios {
+  with_server(() => {
+    chief = logged_in("chief")
+    start_with_chief("dana", "short")
+    expect chief.get("/long-answers").status() == 200
+
+    start_with_chief("dana", "dana password")
+    expect chief.get("/long-answers").status() == 401
+    expect logged_in("dana").get("/long-answers").status() == 200
+  })
+}
+
+test "whatever fails during the start, the new chief is never there beside the old" with scenarios {
+  with_server(() => {
+    stolen = logged_in("chief")
+    simulate(() => start_with_chief("dana", "dana password"))
+    is_replaced = try_login("dana", "dana password").status() == 200
+    expect stolen.get("/long-answers").status() == if is_replaced { 401 } else { 200 }
+    expect logged_in("chief").get("/long-answers").status() == if is_replaced { 403 } else { 200 }
+  })
+}
