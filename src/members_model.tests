@@ -2,9 +2,12 @@
 // token that was ever given out, and compares the puzzles. The model is written from NOTES.md and
 // README.md, and shares none of the server's code.
 import server/scenarios { TestClient, as_user, power_loss, start }
-import ./scenes { logged_in, put_password, sign_up, submit_ring, try_login, with_server }
+import ./scenes {
+  logged_in, put_password, sign_up, start_with_chief, submit_ring, try_login, with_server,
+}
 
-type Person = ann | bo | eve | chief
+// Dana isn't a member until a start names her.
+type Person = ann | bo | eve | chief | dana
 type Rank = constructor | editor | chief
 
 type Step =
@@ -16,6 +19,7 @@ type Step =
   | let_in(by: Person, whom: Person)
   | appoint(by: Person, whom: Person)
   | dismiss(by: Person, whom: Person)
+  | start_as_chief(Person)
   | lose_power
 
 type Steps = List<Step> where it.size <= 10
@@ -30,8 +34,9 @@ data Desk {
   puzzles: List<Sent> = [],
 }
 
-// Returns none if they're shut out.
+// Returns none if they're shut out, or aren't a member.
 fn Desk.log_in(edit self, person: Person) -> TestClient? {
+  if not @members.has(person) { return none }
   reply = try_login(person.name, @members[person].password)
   expect reply.status() == if @members[person].is_shut_out { 403 } else { 200 }
   if reply.status() != 200 { return none }
@@ -49,7 +54,8 @@ fn Desk.client(edit self, person: Person) -> TestClient? {
 }
 
 fn Desk.chief_client(edit self) -> TestClient {
-  found = Person.all.first_where(person => @members[person].rank is :chief) else panic("no chief")
+  found = Person.all.first_where(person => @members.get(person)?.rank == Rank.chief)
+    else panic("no chief")
   @client(found) else panic("a chief can't be shut out")
 }
 
@@ -72,9 +78,16 @@ fn Desk.change_password(edit self, person: Person) {
 fn Desk.set_shut_out(edit self, by: Person, whom: Person, is_shut_out: Bool) {
   (client, path) = (@client(by) else return, "/shut-out/{whom.name}")
   reply = if is_shut_out { client.put(path, "") } else { client.delete(path) }
-  is_allowed = @members[by].rank is not :constructor and @members[whom].rank is :constructor
-  expect reply.status() == if is_allowed { 204 } else { 403 }
-  if not is_allowed { return }
+  expected = if @members[by].rank is :constructor {
+    403
+  } else if @members.get(whom) is some(member) {
+    if member.rank is :constructor { 204 } else { 403 }
+  } else {
+    404
+  }
+
+  expect reply.status() == expected
+  if expected != 204 { return }
   @members[whom].is_shut_out = is_shut_out
   if is_shut_out {
     @end_tokens(whom)
@@ -85,7 +98,11 @@ fn Desk.set_shut_out(edit self, by: Person, whom: Person, is_shut_out: Bool) {
 fn Desk.set_rank(edit self, by: Person, whom: Person, rank: Rank) {
   (client, path) = (@client(by) else return, "/editors/{whom.name}")
   reply = if rank is :editor { client.put(path, "") } else { client.delete(path) }
-  expected = if @members[by].rank is not :chief or @members[whom].rank is :chief {
+  expected = if @members[by].rank is not :chief {
+    403
+  } else if not @members.has(whom) {
+    404
+  } else if @members[whom].rank is :chief {
     403
   } else if rank is :editor and @members[whom].is_shut_out {
     409
@@ -95,6 +112,19 @@ fn Desk.set_rank(edit self, by: Person, whom: Person, rank: Rank) {
 
   expect reply.status() == expected
   if expected == 204 { @members[whom].rank = rank }
+}
+
+fn Desk.start_as_chief(edit self, person: Person) {
+  password = "a new chief's password"
+  start_with_chief(person.name, password)
+  if @members.has(person) { return }
+  for earlier in @members.keys() {
+    if @members[earlier].rank is not :chief { continue }
+    @members[earlier].rank = :constructor
+    @end_tokens(earlier)
+  }
+
+  @members[person] = Member { password, rank: :chief }
 }
 
 fn Desk.take_step(edit self, step: Step) {
@@ -114,6 +144,7 @@ fn Desk.take_step(edit self, step: Step) {
     :let_in(by, whom) => @set_shut_out(by, whom, false)
     :appoint(by, whom) => @set_rank(by, whom, :editor)
     :dismiss(by, whom) => @set_rank(by, whom, :constructor)
+    :start_as_chief(person) => @start_as_chief(person)
     :lose_power => {
       power_loss()
       start([])
@@ -153,7 +184,7 @@ test "the server agrees with a plain list of members" (steps: Steps) with scenar
   set_time_limit(2m)
   with_server(() => {
     var desk = Desk {}
-    for person in Person.all {
+    for person in [Person.ann, :bo, :eve, :chief] {
       client = if person is :chief { logged_in("chief") } else { sign_up(person.name) }
       desk.members[person] = Member {
         password: "{person.name} password",
