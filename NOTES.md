@@ -1,8 +1,7 @@
 # Notes
 
 ## Open questions about the spec
-- **What if the chief leaves?** A new `CHIEF_NAME` adds a second chief, who can't dismiss the first.
-  There could be a way to retire a chief.
+None.
 
 ## Rules that must always hold
 1. A long answer never runs twice within ninety days, whichever puzzle was scheduled first, and
@@ -19,8 +18,8 @@
 9. Shutting someone out leaves none of their puzzles waiting, even one sent at that moment, and
    touches no other puzzle.
 10. My waiting puzzle is removed only when I withdraw it, or an editor shuts me out.
-11. Once my password is changed or I'm shut out, no earlier token of mine works, even after a
-    restart.
+11. Once my password is changed, I'm shut out or I'm replaced as chief, no earlier token of mine
+    works, even after a restart.
 
 ## Other rules
 - Day ninety counts, so two runs of a long answer have to be at least 91 days apart.
@@ -48,5 +47,6 @@
 - A join without the right `Join-Code` gets 403 `not_invited`, whatever else is wrong with its name
   or password. A header that's sent twice isn't the right one.
 - A new password may be the same as the old one. It still ends every token.
+- Older data that has several chiefs keeps them all, until a start adds a new one.
 - Repeating a shut-out, or letting in someone who isn't shut out, succeeds and changes nothing.
   Either gets 404 for an unknown name, and 403 for an editor's or the chief's, even from the chief.

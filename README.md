@@ -81,6 +81,15 @@ everyone's submissions then get 507 until those accounts are shut out.
 **From a stolen password.** Its owner sends `PUT /password`. A wrong `old_password` gets 403, and a
 `new_password` that joining would refuse gets 400. Neither changes anything.
 
+**From a chief.** Restart with a `CHIEF_NAME` that nobody has, and its `CHIEF_PASSWORD`. Before any
+request is served, every earlier chief becomes a constructor and their tokens end. Their puzzles
+stay, and so do the editors. They keep their password, so whoever has it can still log in as that
+constructor, until it's changed or they're shut out.
+
+A start with a name that's taken, even a former chief's, changes nobody's role or password. Nor does
+one with a password that joining would refuse. The server starts all the same, so check that you can
+log in as the new chief.
+
 ## What's proved, and what's tested
 
 These are proved of every change that any route makes, taking the store's word for how it keeps rows

@@ -110,3 +110,24 @@ fn let_in(caller: Staff<Text>, request: Request, name: Str) -> Response {
 // `by_name` would miss a name with an @, since the desk confirms no addresses. No name here proves
 // who has it, so the chief has to ask a person which one they joined under.
 fn member_named(tx: Tx, name: Str) -> Member { error.found(tx.members.any_by_name(name)) }
+
+// Adds the chief that the settings name, unless that name is taken. The same change makes every
+// earlier chief a constructor, and ends their tokens. Older data may have several.
+pub fn install_chief() {
+  members.add_admin_from_env_with(
+    "CHIEF_NAME",
+    "CHIEF_PASSWORD",
+    database,
+    role: chief_role,
+    (saved_state.Draft { tx, .. }, chief) => {
+      tx.allow_when_full()
+      for member in tx.members.list().items {
+        if member.role < chief_role or member.id == chief.id { continue }
+
+        // No chief outranks another, so this rests on the say of whoever starts the server.
+        members.set_role(edit tx, member.id, constructor_role, members.allowed_by_app(), database)
+        members.end_sessions(edit tx, member.id, members.allowed_by_app(), database)
+      }
+    },
+  )
+}

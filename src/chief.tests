@@ -1,8 +1,12 @@
 // Replacing the chief.
+import server/members
+import server/saved_state
 import server/scenarios
+import ./main
 import ./scenes {
   logged_in, new_editor, sign_up, start_with_chief, submit_ring, try_login, with_server,
 }
+import ./state { chief_role, database }
 
 test "a new chief replaces the old one, and a name that's taken changes nothing" with scenarios {
   with_server(() => {
@@ -48,5 +52,31 @@ test "whatever fails during the start, the new chief is never there beside the o
     is_replaced = try_login("dana", "dana password").status() == 200
     expect stolen.get("/long-answers").status() == if is_replaced { 401 } else { 200 }
     expect logged_in("chief").get("/long-answers").status() == if is_replaced { 403 } else { 200 }
+  })
+}
+
+// Older data may have several chiefs, since a start used to add one and leave the others.
+fn add_two_chiefs() {
+  with saved_state.Store = database.open() {
+    members.add_admin_from_env("FIRST", "FIRST_PASSWORD", database, role: chief_role)
+    members.add_admin_from_env("SECOND", "SECOND_PASSWORD", database, role: chief_role)
+    database.close()
+  }
+}
+
+fn main_after_two_chiefs() -> u8 {
+  add_two_chiefs() catch _ { return 1 }
+  main.main()
+}
+
+test "a new chief replaces every earlier one" with scenarios {
+  chiefs = ["FIRST=al", "FIRST_PASSWORD=al password", "SECOND=bea", "SECOND_PASSWORD=bea password"]
+  scenarios.run(main_after_two_chiefs, settings: chiefs, () => {
+    earlier = [logged_in("al"), logged_in("bea")]
+    for chief in earlier { expect chief.get("/long-answers").status() == 200 }
+
+    start_with_chief("dana", "dana password")
+    for chief in earlier { expect chief.get("/puzzles").status() == 401 }
+    for name in ["al", "bea"] { expect logged_in(name).get("/long-answers").status() == 403 }
   })
 }

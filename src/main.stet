@@ -9,7 +9,7 @@ import server/members
 import server/saved_state
 import ./accounts
 import ./editing
-import ./state { chief_role, database, editor_role }
+import ./state { database, editor_role }
 import ./submissions
 
 fn add_routes(edit router: http.Router<Text>) {
@@ -33,7 +33,7 @@ fn main() {
   http_config.validate(host)
   invitation = accounts.Invitation { code: settings.secret("JOIN_CODE") }
   with saved_state.Store = database.open(), settings.Given = settings.give(invitation) {
-    members.add_admin_from_env("CHIEF_NAME", "CHIEF_PASSWORD", database, role: chief_role)
+    accounts.install_chief()
     cores.each(config.core_count(port), _ => {
       http.serve(
         host,
