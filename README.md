@@ -48,6 +48,7 @@ A grid is a rectangle of up to 50 by 50, written as rows of capitals from A to Z
 | `PUT`, `DELETE /puzzles/:id/date` | editors | Gives it a `date` or moves it, or takes it off the schedule |
 | `GET`, `PUT /long-answers` | editors | `min_letters`, from which an answer counts as long. It starts at 8 |
 | `PUT`, `DELETE /shut-out/:name` | editors | Shuts a constructor out, or lets them log in again |
+| `GET /editors` | the chief | Returns every editor's name in `editors`, the chief's too |
 | `PUT`, `DELETE /editors/:name` | the chief | Appoints or dismisses an editor |
 | `GET /healthz` | anyone | Says whether the server is up |
 
@@ -88,7 +89,7 @@ constructor, until it's changed or they're shut out.
 
 A start with a name that's taken, even a former chief's, changes nobody's role or password. Nor does
 one with a password that joining would refuse. The server starts all the same, so check that you can
-log in as the new chief.
+log in as the new chief. A thief may have appointed editors, so then go through `GET /editors`.
 
 ## What's proved, and what's tested
 

@@ -1,16 +1,18 @@
 // Members: their tokens and passwords, who is an editor, and who is shut out.
 import error
+import json { Json }
 import settings
 import sha256
 import server/account
 import server/http { Anyone, NoLimit, Request, Response, SignedIn, Staff }
-import server/members { Member }
+import server/members { Member, Members }
 import server/saved_state { Tx }
 import server/verbs { Verbs }
 import ./state { chief_role, constructor_role, database, editor_role }
 
 pub fn add_routes(edit router: http.Router<Text>) {
   router.write("POST /logout", log_out)
+  router.read("GET /editors", list_editors)
   router.write("PUT /editors/:name", appoint)
   router.write("DELETE /editors/:name", dismiss)
   router.write("PUT /shut-out/:name", shut_out)
@@ -64,6 +66,32 @@ fn change_password(caller: SignedIn<Text>, request: Request) -> Response {
   })
 }
 
+fn permit_chief(caller: Staff<Text>) {
+  if caller.role < chief_role { fail error.forbidden("only the chief editor may do that") }
+}
+
+data Editors is Json { editors: List<Text> }
+
+fn list_editors(caller: Staff<Text>, request: Request) -> Editors {
+  claim if succeeds { caller.role >= chief_role }
+
+  permit_chief(caller)
+  saved_state.read(request, database.members(), everyone => {
+    Editors { editors: with_role_from(everyone, editor_role).map(member => member.name) }
+  })
+}
+
+// Those who have that role or a higher one. It reads a page at a time, since strangers may have
+// made any number of accounts, and memory may be short.
+fn with_role_from(everyone: Members, role: Int) -> List<Member> {
+  var found = List<Member>(), after = ""
+  loop {
+    page = everyone.list(after, limit: 500)
+    found.append(page.items.filter(member => member.role >= role))
+    after = page.next else return found
+  }
+}
+
 fn appoint(caller: Staff<Text>, request: Request, name: Str) -> Response {
   claim before members.set_role(_, _, role, _, _) {
     caller.role >= chief_role > editor_role and role == editor_role
@@ -81,7 +109,7 @@ fn dismiss(caller: Staff<Text>, request: Request, name: Str) -> Response {
 }
 
 fn set_role(caller: Staff<Text>, request: Request, name: Str, role: Int) -> Response {
-  if caller.role < chief_role { fail error.forbidden("only the chief editor may do that") }
+  permit_chief(caller)
   database.write(request, caller, (_, tx) => {
     member = member_named(tx, name)
     if member.disabled and role >= editor_role {
@@ -121,8 +149,8 @@ pub fn install_chief() {
     role: chief_role,
     (saved_state.Draft { tx, .. }, chief) => {
       tx.allow_when_full()
-      for member in tx.members.list().items {
-        if member.role < chief_role or member.id == chief.id { continue }
+      for member in with_role_from(tx.members, chief_role) {
+        if member.id == chief.id { continue }
 
         // No chief outranks another, so this rests on the say of whoever starts the server.
         members.set_role(edit tx, member.id, constructor_role, members.allowed_by_app(), database)

@@ -4,7 +4,8 @@ import server/saved_state
 import server/scenarios
 import ./main
 import ./scenes {
-  logged_in, new_editor, sign_up, start_with_chief, submit_ring, try_login, with_server,
+  editors_seen_by, logged_in, new_editor, sign_up, start_with_chief, submit_ring, try_login,
+  with_server,
 }
 import ./state { chief_role, database }
 
@@ -12,6 +13,9 @@ test "a new chief replaces the old one, and a name that's taken changes nothing"
   with_server(() => {
     (ann, eve, stolen) = (sign_up("ann"), new_editor("eve"), logged_in("chief"))
     id = submit_ring(stolen, "The old chief's").text_at("id")
+    expect editors_seen_by(stolen) == ["chief", "eve"]
+    for client in [ann, eve] { expect client.get("/editors").status() == 403 }
+
     start_with_chief("dana", "dana password")
     (former, dana) = (logged_in("chief"), logged_in("dana"))
 
@@ -28,6 +32,7 @@ test "a new chief replaces the old one, and a name that's taken changes nothing"
       expect eve.get("/long-answers").status() == 200
       expect eve.put("/editors/ann", "").status() == 403
       expect dana.delete("/editors/chief").status() == 204
+      expect editors_seen_by(dana) == ["dana", "eve"]
     }
   })
 }

@@ -14,6 +14,8 @@ fn set_up_customer(name: Str) -> Customer {
   constructor = as_user(name).with_login(put_password(sign_up(name), password, password))
   spare = logged_in(name)
   chief = logged_in("chief")
+  expect chief.put("/editors/{name}", "").status() == 204
+  expect chief.delete("/editors/{name}").status() == 204
   _ = submit_ring(constructor, "Waiting, by {name}")
   id = submit_ring(constructor, "Accepted, by {name}").text_at("id")
   expect chief.post("/puzzles/{id}/accept", "").status() == 204

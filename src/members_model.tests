@@ -1,9 +1,10 @@
 // Takes generated steps on both the server and a plain list of members. After each, it tries every
-// token that was ever given out, and compares the puzzles. The model is written from NOTES.md and
-// README.md, and shares none of the server's code.
+// token that was ever given out, and compares the editors and the puzzles. The model is written
+// from NOTES.md and README.md, and shares none of the server's code.
 import server/scenarios { TestClient, as_user, power_loss, start }
 import ./scenes {
-  logged_in, put_password, sign_up, start_with_chief, submit_ring, try_login, with_server,
+  editors_seen_by, logged_in, put_password, sign_up, start_with_chief, submit_ring, try_login,
+  with_server,
 }
 
 // Dana isn't a member until a start names her.
@@ -158,6 +159,9 @@ fn Desk.expect_agreement(edit self) {
     expect token.client.get("/long-answers").status()
       == if token.is_ended { 401 } else if is_editor { 200 } else { 403 }
   }
+
+  editors = @members.keys().filter(person => @members[person].rank is not :constructor)
+  expect editors_seen_by(@chief_client()) == editors.map(person => Text(person.name)).sorted()
 
   listed = @chief_client().get("/puzzles")
   shown = List.filled_by(listed.int_at("puzzles.size"), i => {

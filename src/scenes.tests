@@ -38,6 +38,12 @@ pub fn new_editor(name: Str) -> TestClient {
   editor
 }
 
+// Sorted, since they may come in any order.
+pub fn editors_seen_by(chief: TestClient) -> List<Text> {
+  reply = chief.get("/editors")
+  List.filled_by(reply.int_at("editors.size"), i => reply.text_at("editors.{i}")).sorted()
+}
+
 pub fn send(client: TestClient, title: Str, rows: [Text], given: [Clue]) -> Reply {
   client.post(
     "/puzzles",
