@@ -14,12 +14,21 @@ pub fn State.shut_out(edit self, edit tx: Tx, member: Member, permission: Permis
   }
 
   claim @long_answer_size == old @long_answer_size
+  claim if succeeds {
+    (old tx).role >= editor_role > member.role and is_shut_out(tx, member.id)
+  }
 
   permit_shutting_out(tx, member)
   tx.allow_when_full()
   members.disable(edit tx, member.id, permission, database)
   if not is_shut_out(tx, member.id) { panic("disabling a member shuts them out") }
-  for id in @submissions.all_with_key(it => it.waiting, member.id).keys() {
+  waiting = @submissions.all_with_key(it => it.waiting, member.id).keys()
+  for done, id in waiting {
+    invariant every other: Text {
+      @submissions.row(other)
+        == if waiting[..done].has(other) { none } else { (old @submissions).row(other) }
+    }
+
     @submissions.remove(id)
   }
 }
