@@ -1,7 +1,10 @@
 # Notes
 
 ## Open questions about the spec
-None.
+- **Should a shut-out also drop that member's `Idempotency-Key`s?** The server keeps each for a day,
+  in memory, and a shut-out leaves them. So a stranger who filled memory with keys, and not puzzles,
+  couldn't be cleared out until they expired. Dropping them would let a retry that comes after
+  they're let back in send a removed puzzle again.
 
 ## Rules that must always hold
 1. A long answer never runs twice within ninety days, whichever puzzle was scheduled first, and

@@ -102,6 +102,8 @@ and runs changes one at a time:
   never change.
 - Only editors accept puzzles, set dates and set `min_letters`.
 - An acceptance is never undone, and an accepted puzzle is never removed.
+- A waiting puzzle is removed only by its constructor, or by an editor once its constructor is shut
+  out. The accounts library says who is shut out, which is checked on every such call.
 - A date that has come is never changed. It comes at midnight UTC, by the server's clock, so setting
   that clock back reopens it.
 
@@ -122,11 +124,16 @@ These are proved of the functions behind the routes:
 - Each item of a list is shown as it's saved, and fits the `status` or `from` that was asked for.
   The rows that are chosen for a list include every puzzle that belongs on it. The store then cuts
   those into pages. It's only tested that the pages come in order and lose nothing.
-- Only the chief can use the routes that appoint and dismiss editors. The first gives no role but an
-  editor's, and the second gives only a lower one.
+- Only the chief can use the routes that appoint, dismiss and list editors. The first gives no role
+  but an editor's, and the second gives only a lower one.
+- A shut-out that succeeds removes all of that member's waiting puzzles, and touches no other puzzle.
+  Only an editor can make one, and only of a constructor.
+- A `Join-Code` is accepted exactly when it's the code or none is set, and nobody is signed up until
+  it has been. Reading the setting and the header is only tested.
 
 The quota of waiting puzzles is checked at run time, on every change. It can still refuse a sound
-puzzle, as a full disk or full memory can refuse any change.
+puzzle, as a full disk or full memory can refuse any change. It's also checked on every change to a
+puzzle that its constructor, if shut out, has none left waiting.
 
 Only tested:
 
@@ -134,15 +141,18 @@ Only tested:
 - That the routes which accept, withdraw, schedule and set `min_letters` pass on what was asked and
   send back the outcome, and that the schedule starts today if there's no `from`. src/model.tests
   compares those, and every page of every list, with a plain list of puzzles.
-- Signing in, when a token ends, and that an appointment or a dismissal finds its member and takes
-  effect.
+- Signing in, changing a password, replacing a chief, when a token ends, and who is on the list of
+  editors. So is that appointing, dismissing, shutting out and letting in find their member and take
+  effect. src/members_model.tests compares those, and every token ever given out, with a plain list
+  of members.
 - That no reply to another constructor, down to a list's `next`, depends on someone's waiting or
   scheduled puzzle. Two small leaks are known. Someone who already has a hidden puzzle's id can
   tell that it still exists, since its 404 is slightly slower. And a new id shows how many others
   were made in the same millisecond.
-- Editors acting at once, crashes and full disks.
-- On the built server, the largest puzzles and five years of schedule.
+- Editors acting at once, puzzles sent during a shut-out, a login during a change of password,
+  crashes and full disks.
+- On the built server, the largest puzzles, five years of schedule, and clearing full memory of junk.
 
 To read the code, start at src/puzzle.stet for the grid checks, src/clashes.stet for the ninety-day
-rule, src/lists.stet for the lists, and src/state.stet for the data and the rules that every change
-follows.
+rule, src/lists.stet for the lists, src/accounts.stet for members, and src/state.stet for the data
+and the rules that every change follows.
