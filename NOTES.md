@@ -1,6 +1,10 @@
 # Notes
 
 ## Open questions about the spec
+- **Should a member be able to end all their tokens without their password?** Wrong `old_password`s
+  are limited for each member, so that a stolen token can't be used to guess it. A thief who keeps
+  guessing therefore keeps the owner's `PUT /password` at 429. Today only a shut-out stops that, and
+  it removes the member's waiting puzzles.
 - **Should a shut-out also drop that member's `Idempotency-Key`s?** The server keeps each for a day,
   in memory, and a shut-out leaves them. So a stranger who filled memory with keys, and not puzzles,
   couldn't be cleared out until they expired. Dropping them would let a retry that comes after
@@ -51,5 +55,6 @@
   or password. A header that's sent twice isn't the right one.
 - A new password may be the same as the old one. It still ends every token.
 - Older data that has several chiefs keeps them all, until a start adds a new one.
+- A member who is shut out and gives a wrong password gets 401, like anyone else.
 - Repeating a shut-out, or letting in someone who isn't shut out, succeeds and changes nothing.
   Either gets 404 for an unknown name, and 403 for an editor's or the chief's, even from the chief.

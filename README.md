@@ -82,6 +82,11 @@ everyone's submissions then get 507 until those accounts are shut out.
 **From a stolen password.** Its owner sends `PUT /password`. A wrong `old_password` gets 403, and a
 `new_password` that joining would refuse gets 400. Neither changes anything.
 
+After ten wrong `old_password`s, a member gets one try every 30 seconds, and 429 in between. So a
+thief with a token who keeps guessing can hold up the owner's change. Shutting the member out and
+letting them back in ends that token, at the cost of their waiting puzzles. If the thief changes the
+password first, the owner can't get the account back, and an editor should shut it out.
+
 **From a chief.** Restart with a `CHIEF_NAME` that nobody has, and its `CHIEF_PASSWORD`. Before any
 request is served, every earlier chief becomes a constructor and their tokens end. Their puzzles
 stay, and so do the editors. They keep their password, so whoever has it can still log in as that

@@ -1,7 +1,8 @@
 import json
 import tasks
 import server/scenarios {
-  Reply, TestClient, anonymous, as_user, day, kill, minute, move_clock, power_loss, start, write,
+  Reply, TestClient, anonymous, as_user, day, kill, minute, move_clock, power_loss, start, wait,
+  write,
 }
 import ./scenes {
   new_editor, logged_in, put_password, sign_up, submit_ring, try_login, with_server,
@@ -158,6 +159,27 @@ test "a new password ends every token, and a refused one changes nothing" with s
       power_loss()
       start([])
     }
+  })
+}
+
+test "a stolen token can't be used to guess the password freely, and a shut-out ends the guessing"
+    with scenarios {
+  with_server(() => {
+    (ann, thief, eve) = (sign_up("ann"), logged_in("ann"), new_editor("eve"))
+    for _ in 0..10 {
+      expect put_password(thief, "a wrong guess", "a thief's own").status() == 403
+    }
+
+    // The limit is the member's, so it holds up the owner too.
+    for client in [thief, ann] {
+      expect put_password(client, "ann password", "a better password").status() == 429
+    }
+
+    expect eve.put("/shut-out/ann", "").status() == 204
+    expect eve.delete("/shut-out/ann").status() == 204
+    wait(30s)
+    expect put_password(thief, "a wrong guess", "a thief's own").status() == 401
+    expect put_password(logged_in("ann"), "ann password", "a better password").status() == 200
   })
 }
 

@@ -21,6 +21,7 @@ test "shutting out removes a constructor's waiting puzzles and no others, and ke
       expect kept.map(id => eve.get("/puzzles/{id}").body) == shown
       expect ann.get("/puzzles").status() == 401
       expect try_login("ann", "ann password").status() == 403
+      expect try_login("ann", "a wrong guess").status() == 401
       expect anonymous().post("/join", "name=ann&password=a+new+password", :form).status() == 409
       power_loss()
       start([])
