@@ -1,14 +1,11 @@
 # Notes
 
 ## Open questions about the spec
-- **Should a member be able to end all their tokens without their password?** Wrong `old_password`s
-  are limited for each member, so that a stolen token can't be used to guess it. A thief who keeps
-  guessing therefore keeps the owner's `PUT /password` at 429. Today only a shut-out stops that, and
-  it removes the member's waiting puzzles.
-- **Should a shut-out also drop that member's `Idempotency-Key`s?** The server keeps each for a day,
-  in memory, and a shut-out leaves them. So a stranger who filled memory with keys, and not puzzles,
-  couldn't be cleared out until they expired. Dropping them would let a retry that comes after
-  they're let back in send a removed puzzle again.
+- **May an editor accept a returned puzzle that hasn't been revised?** Nothing says that it's
+  refused, so today they may, and its notes stay. That's also how to undo a mistaken return.
+- **Should the quota's 409 come before a new submission's 422?** A revision's 409s come before its
+  grid's 422. That's taken to be about revising alone, so a new puzzle with a bad grid still gets 422
+  from a constructor who is at the quota.
 
 ## Rules that must always hold
 1. A long answer never runs twice within ninety days, whichever puzzle was scheduled first, and
@@ -17,16 +14,23 @@
    refused for a clash that isn't there.
 3. A grid gets in only if it looks the same after a half turn, all its letters connect, and its
    numbering is correct.
-4. No other constructor can see my submission, and nobody can alter what I sent.
-5. Only editors accept puzzles, give them dates and say how many letters count as long.
+4. No other constructor can see my submission. Nobody else can alter what I sent, and I can only
+   while it's submitted or returned.
+5. Only editors accept, return and reject puzzles, give them dates and say how many letters count
+   as long.
 6. A puzzle that has run keeps its date, so its answers go on counting against later ones.
-7. Once my puzzle is accepted, it stays accepted, and nobody can remove it.
+7. An acceptance ends only when an editor returns a puzzle that has no date, and nobody can remove
+   an accepted puzzle. A rejection is never undone.
 8. A list has every puzzle that I may see and asked for, and no others.
-9. Shutting someone out leaves none of their puzzles waiting, even one sent at that moment, and
-   touches no other puzzle.
-10. My waiting puzzle is removed only when I withdraw it, or an editor shuts me out.
-11. Once my password is changed, I'm shut out or I'm replaced as chief, no earlier token of mine
-    works, even after a restart.
+9. Shutting someone out leaves none of their submitted, returned or rejected puzzles, even one sent
+   or returned at that moment, and touches no other puzzle.
+10. My puzzle is removed only when I withdraw it, or an editor shuts me out.
+11. Once my password is changed, I log out everywhere, I'm shut out or I'm replaced as chief, no
+    earlier token of mine works, even after a restart.
+12. What's accepted, and what runs, is exactly the version that the editor named, as its constructor
+    sent it, even if they revise at that moment.
+13. Only an editor adds a note. While its puzzle exists it's never changed or lost, and no other
+    constructor can see it.
 
 ## Other rules
 - Day ninety counts, so two runs of a long answer have to be at least 91 days apart.
@@ -36,16 +40,21 @@
   would clash.
 - A puzzle has run from the start of its date in UTC, by the server's clock, even if that's set back.
 - The two small leaks that README.md names are accepted.
-- There's no turning a puzzle down.
+- A note may be all spaces, though a title or a clue may not. A puzzle may have any number of notes.
+- A revision that's the same as the puzzle still makes a new version.
+- A note, a `version` or a revision that can't be read gets 400, whatever puzzle it's for. So does a
+  `version` of 2^63 or more.
 - Several puzzles may share a date, if they share no long answer.
 - A puzzle can be given today's date, which is then final, but not an earlier one.
-- Giving a puzzle the date that it already has, or accepting it again, succeeds and changes nothing.
+- Giving a puzzle the date that it already has, or accepting its version again, succeeds and changes
+  nothing. Naming another version of an accepted puzzle gets 409 `wrong_version`.
 - Only whole answers clash, in either direction. EIGHTEEN doesn't clash with EIGHTEENTH.
 - `min_letters` is at least 2. If a new value would make several puzzles clash, the refusal is about
   one of them.
 - A puzzle needs at least one answer. Its clues may come in any order. A letter needn't be crossed.
 - A title has up to 200 characters, a clue up to 500, and a whole submission up to 256 KiB.
-- A constructor may have 100 puzzles waiting to be accepted. One more gets 409.
+- A constructor with 100 or more puzzles waiting, which means submitted or returned, gets 409 for a
+  new one. The quota refuses nothing else.
 - Someone else's puzzle gets 404 from a constructor, as if it didn't exist.
 - A puzzle that's moved while someone pages through the schedule may be on two pages, or on none.
 - Editors may submit puzzles too, and accept their own.
