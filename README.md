@@ -38,6 +38,7 @@ A grid is a rectangle of up to 50 by 50, written as rows of capitals from A to Z
 |-|-|-|
 | `POST /join`, `POST /login` | anyone | Takes `name` and `password`, and returns a `token`. Joining may need a `Join-Code` |
 | `POST /logout` | signed in | Ends that token |
+| `POST /logout-all` | signed in | Ends all the caller's tokens |
 | `PUT /password` | signed in | Takes `old_password` and `new_password`, ends all the caller's tokens, and returns a new `token` |
 | `POST /puzzles` | signed in | Submits a `title`, `grid` and `clues`, and returns the `id` |
 | `GET /puzzles?status=` | signed in | Lists puzzles. The optional status is `submitted`, `accepted` or `scheduled` |
@@ -79,13 +80,18 @@ can't carry. **Without it anyone may join,** and someone who is shut out can com
 name. Each account can keep about 30 MB waiting, so fifteen fill 512 MB of memory in seconds, and
 everyone's submissions then get 507 until those accounts are shut out.
 
+A shut-out leaves that member's `Idempotency-Key`s, which the server keeps in memory for a day, at
+300 to 500 bytes each. So memory that's been filled with keys, and not puzzles, is only freed as they
+expire.
+
 **From a stolen password.** Its owner sends `PUT /password`. A wrong `old_password` gets 403, and a
 `new_password` that joining would refuse gets 400. Neither changes anything.
 
 After ten wrong `old_password`s, a member gets one try every 30 seconds, and 429 in between. So a
-thief with a token who keeps guessing can hold up the owner's change. Shutting the member out and
-letting them back in ends that token, at the cost of their waiting puzzles. If the thief changes the
-password first, the owner can't get the account back, and an editor should shut it out.
+thief with a token who keeps guessing can hold up the owner's change. `POST /logout-all` needs no
+password, and ends that token with all the others. The owner then logs in, and tries again after 30
+seconds. If the thief changes the password first, the owner can't get the account back, and an editor
+should shut it out.
 
 **From a chief.** Restart with a `CHIEF_NAME` that nobody has, and its `CHIEF_PASSWORD`. Before any
 request is served, every earlier chief becomes a constructor and their tokens end. Their puzzles

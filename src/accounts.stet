@@ -6,12 +6,14 @@ import sha256
 import server/account
 import server/http { Anyone, NoLimit, Request, Response, SignedIn, Staff }
 import server/members { Member, Members }
+import server/rules
 import server/saved_state { Tx }
 import server/verbs { Verbs }
 import ./state { chief_role, constructor_role, database, editor_role }
 
 pub fn add_routes(edit router: http.Router<Text>) {
   router.write("POST /logout", log_out)
+  router.write("POST /logout-all", log_out_everywhere)
   router.read("GET /editors", list_editors)
   router.write("PUT /editors/:name", appoint)
   router.write("DELETE /editors/:name", dismiss)
@@ -55,6 +57,15 @@ fn log_in(_: Anyone<NoLimit>, request: Request) -> Response {
 
 fn log_out(caller: SignedIn<Text>, request: Request) -> Response {
   members.log_out(request, caller, database)
+}
+
+// A token that still works has to be ended, even if it comes with a key that was used before.
+fn log_out_everywhere(caller: SignedIn<Text>, request: Request) -> Response {
+  database.write(request, rules.caller(caller).ignore_idempotency_key(), (_, tx) => {
+    tx.allow_when_full()
+    members.end_sessions(edit tx, caller.id, members.as_self(), database)
+    http.empty(204)
+  })
 }
 
 // Ends all of the caller's tokens, and responds as a login does.

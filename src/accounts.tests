@@ -183,6 +183,40 @@ test "a stolen token can't be used to guess the password freely, and a shut-out 
   })
 }
 
+test "a member ends all their tokens, even while a thief's guesses hold up their password"
+    with scenarios {
+  with_server(() => {
+    (thief, ann, bob) = (sign_up("ann"), logged_in("ann"), sign_up("bob"))
+    id = submit_ring(ann, "Ring").text_at("id")
+    for guess in 0..=10 {
+      expect put_password(thief, "a wrong guess", "a thief's own").status()
+        == if guess < 10 { 403 } else { 429 }
+    }
+
+    expect anonymous().post("/logout-all", "").status() == 401
+    expect ann.post("/logout-all", "").status() == 204
+    for _ in 0..2 {
+      for client in [thief, ann] { expect client.get("/puzzles").status() == 401 }
+      expect bob.get("/puzzles").status() == 200
+      power_loss()
+      start([])
+    }
+
+    expect logged_in("ann").get("/puzzles/{id}").text_at("status") == "submitted"
+  })
+}
+
+test "logging out everywhere isn't skipped for a key that was used before" with scenarios {
+  with_server(() => {
+    _ = sign_up("ann")
+    for _ in 0..2 {
+      (ann, thief) = (logged_in("ann"), logged_in("ann"))
+      expect ann.with_header("idempotency-key", "same").post("/logout-all", "").status() == 204
+      for client in [ann, thief] { expect client.get("/puzzles").status() == 401 }
+    }
+  })
+}
+
 test "a thief who logs in while the password is being changed keeps no token" with scenarios {
   thief = each(0, 1)  // which request is theirs
   with_server(() => {

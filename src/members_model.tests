@@ -13,6 +13,7 @@ type Rank = constructor | editor | chief
 
 type Step =
   | log_in(Person)
+  | log_out_everywhere(Person)
   | change_password(Person)
   | submit(Person)
   | accept_oldest(Person)  // of their waiting puzzles
@@ -131,6 +132,11 @@ fn Desk.start_as_chief(edit self, person: Person) {
 fn Desk.take_step(edit self, step: Step) {
   match step {
     :log_in(person) => _ = @log_in(person)
+    :log_out_everywhere(person) => {
+      client = @client(person) else return
+      expect client.post("/logout-all", "").status() == 204
+      @end_tokens(person)
+    }
     :change_password(person) => @change_password(person)
     :submit(by) => {
       client = @client(by) else return
