@@ -17,8 +17,8 @@ pub Summary is Json { writes_null = true }
 
 spec fn has_status(row: Submission, status: Status) -> Bool {
   match status {
-    :submitted => not row.is_accepted
-    :accepted => row.is_accepted and row.date is none
+    :submitted => row.stage is :submitted
+    :accepted => row.stage is :accepted and row.date is none
     :scheduled => row.date is not none
   }
 }

@@ -20,13 +20,13 @@ fn Submission.has_run(self, by_date: Date) -> Bool {
 // Gives an accepted puzzle a date or moves it to another, or with none takes it off the schedule.
 pub fn State.set_date(edit self, tx: Tx, id: Text, date: Date?) {
   claim if succeeds { @submissions.row(id) is some(saved) and saved.date == date }
-  claim @submissions.row(id)?.is_accepted == (old @submissions).row(id)?.is_accepted
+  claim @submissions.row(id)?.stage == (old @submissions).row(id)?.stage
 
   // An editor can give any upcoming date to an accepted puzzle that hasn't run, unless it clashes.
   // Then the refusal names each clash, and nothing else.
   claim if tx.role >= editor_role
       and (old @submissions).row(id) is some(row)
-      and row.is_accepted
+      and row.stage is :accepted
       and not row.has_run(today(tx))
       and date is some(wanted)
       and wanted >= today(tx) {
@@ -48,7 +48,7 @@ pub fn State.set_date(edit self, tx: Tx, id: Text, date: Date?) {
   permit_editor(tx)
   current = error.found(@submissions.get(id))
   if current.date == date { return }
-  if not current.is_accepted {
+  if current.stage is not :accepted {
     fail error.conflict("the puzzle hasn't been accepted", code: "not_accepted")
   }
 

@@ -49,5 +49,5 @@ fn permit_shutting_out(tx: Tx, member: Member) {
 fn is_shut_out(tx: Tx, member_id: Str) -> Bool { tx.members.get(member_id)?.disabled == true }
 
 spec fn Submission.is_waiting_from(self, member_id: Text) -> Bool {
-  @constructor == member_id and not @is_accepted
+  @constructor == member_id and @stage is :submitted
 }

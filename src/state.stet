@@ -12,8 +12,34 @@ import ./answers { answers_of, has_answer, has_answer_twice }
 import ./grid { Grid }
 import ./puzzle { Puzzle }
 
+pub type Stage = submitted | accepted
+
 // `constructor` is the id of the member who sent it, and `byline` is their name.
 pub data Submission {
+  constructor: Text,
+  byline: Text,
+  submitted_at: Moment,
+  puzzle: Puzzle,
+  stage: Stage = :submitted,
+  date: Date? = none,
+} where stage is :accepted or date is none
+
+pub Submission is store.Row {
+  version = 2
+  fn upgrade(take old: SubmissionV1) -> Submission {
+    Submission {
+      constructor: old.constructor,
+      byline: old.byline,
+      submitted_at: old.submitted_at,
+      puzzle: old.puzzle,
+      stage: if old.is_accepted { :accepted } else { :submitted },
+      date: old.date,
+    }
+  }
+}
+
+// As it was saved when an editor could only accept.
+data SubmissionV1 {
   constructor: Text,
   byline: Text,
   submitted_at: Moment,
@@ -22,10 +48,12 @@ pub data Submission {
   date: Date? = none,
 } where is_accepted or date is none
 
+pub SubmissionV1 is store.Row
+
 pub type Status = submitted | accepted | scheduled
 
 pub fn Submission.status(self) -> Status {
-  if @date is not none { :scheduled } else if @is_accepted { :accepted } else { :submitted }
+  if @date is not none { :scheduled } else if @stage is :accepted { :accepted } else { :submitted }
 }
 
 data Indexes {
@@ -61,7 +89,7 @@ Indexes is store.Indexes<Text, Submission> {
     }
 
     @constructor.add(submission.constructor)
-    if not submission.is_accepted { @waiting.add(submission.constructor) }
+    if submission.stage is :submitted { @waiting.add(submission.constructor) }
     @status.add(submission.status().name)
     if submission.date is some(date) {
       @day.add(date.day_number())
@@ -97,7 +125,7 @@ pub State is saved_state.Stored {
     is_as_sent = submissions.all_changes(before.submissions, (_, was, now) => match (was, now) {
       (none, some(added)) => added.constructor == tx.user_id
       (some(earlier), some(later)) => later
-        == Submission { ..earlier, is_accepted: later.is_accepted, date: later.date }
+        == Submission { ..earlier, stage: later.stage, date: later.date }
       (some(removed), none) =>
         removed.constructor == tx.user_id or (is_editor and is_shut_out(tx, removed.constructor))
       (none, none) => true
@@ -116,7 +144,7 @@ pub State is saved_state.Stored {
 
     is_size_unchanged = long_answer_size == before.long_answer_size
     are_undecided = submissions.all_changes(before.submissions, (_, was, now) => {
-      was?.is_accepted != true and now?.is_accepted != true
+      was?.stage != Stage.accepted and now?.stage != Stage.accepted
     })
 
     kept_to_editors = tx.keeps_rule(
@@ -126,7 +154,7 @@ pub State is saved_state.Stored {
     proved require kept_to_editors
 
     stay_accepted = submissions.all_changes(before.submissions, (_, was, now) => {
-      was?.is_accepted != true or now?.is_accepted == true
+      was?.stage != Stage.accepted or now?.stage == Stage.accepted
     })
 
     kept_accepted = tx.keeps_rule("an accepted puzzle stays, and stays accepted", stay_accepted)
@@ -195,7 +223,7 @@ pub fn State.submit(edit self, edit tx: Tx, take puzzle: Puzzle) -> Text {
       and @submissions.row(result) is some(saved)
       and saved.puzzle == puzzle
       and saved.constructor == (old tx).user_id
-      and not saved.is_accepted
+      and saved.stage is :submitted
       and @differs_only_at(old self, result)
   }
 
@@ -217,7 +245,7 @@ pub fn State.withdraw(edit self, tx: Tx, id: Text) {
   claim succeeds
     == ((old @submissions).row(id) is some(row)
       and row.constructor == tx.user_id
-      and not row.is_accepted)
+      and row.stage is :submitted)
   claim if succeeds { @submissions.row(id) is none }
   claim @differs_only_at(old self, id)
 
@@ -231,7 +259,7 @@ pub fn State.withdraw(edit self, tx: Tx, id: Text) {
     fail error.forbidden("only its constructor may withdraw a puzzle")
   }
 
-  if found.is_accepted {
+  if found.stage is :accepted {
     fail error.conflict("the puzzle has been accepted", code: "already_accepted")
   }
 
@@ -242,13 +270,13 @@ pub fn State.withdraw(edit self, tx: Tx, id: Text) {
 pub fn State.accept(edit self, tx: Tx, id: Text) {
   claim succeeds == (tx.role >= editor_role and (old @submissions).row(id) is not none)
   claim if succeeds and (old @submissions).row(id) is some(row) {
-    @submissions.row(id) == Submission { ..row, is_accepted: true }
+    @submissions.row(id) == Submission { ..row, stage: :accepted }
   }
 
   claim @differs_only_at(old self, id)
 
   permit_editor(tx)
-  if not @submissions.update(id, submission => { submission.is_accepted = true }) {
+  if not @submissions.update(id, submission => { submission.stage = :accepted }) {
     fail error.not_found()
   }
 }

@@ -15,7 +15,7 @@ fn sent_by(constructor: Str) -> Submission {
 fn day(number: Int) -> Date { time.date(Moment.epoch() + 24h * number) }
 
 fn dated(day_number: Int) -> Submission {
-  Submission { ..sent_by("ann"), is_accepted: true, date: day(day_number) }
+  Submission { ..sent_by("ann"), stage: :accepted, date: day(day_number) }
 }
 
 // Returns the rule that stops `user_id` from making this edit, starting from a State in which Ann
@@ -26,7 +26,7 @@ fn broken_rule(user_id: Str, make_edit: fn(edit State)) -> Text? {
   before.submissions.insert("ring", sent_by("ann"))
   before.submissions.insert("today", dated(0))
   before.submissions.insert("tomorrow", dated(1))
-  before.submissions.insert("eve's", Submission { ..sent_by("eve"), is_accepted: true })
+  before.submissions.insert("eve's", Submission { ..sent_by("eve"), stage: :accepted })
   role = if user_id == "eve" { editor_role } else { constructor_role }
   var after = copy before, tx = saved_state.fake_tx(user_id, Moment.epoch(), role)
   make_edit(edit after)
@@ -56,7 +56,7 @@ test "only a sound puzzle gets in" {
 
 test "only an editor makes decisions" {
   rule = "only an editor makes decisions"
-  accepted = Submission { ..sent_by("ann"), is_accepted: true }
+  accepted = Submission { ..sent_by("ann"), stage: :accepted }
   expect broken_rule("eve", state => state.submissions.put("ring", accepted)) is none
   expect broken_rule("ann", state => state.submissions.put("ring", accepted)) == rule
   expect broken_rule("ann", state => state.submissions.put("new", accepted)) == rule
@@ -145,4 +145,19 @@ test "someone who is shut out has no puzzle waiting" {
   after.submissions.insert("late", sent_by(zed))
   saved_state.run_rules(before, after, edit tx)
   expect tx.broken_rule.map(broken => "{broken}") == rule
+}
+
+test "a puzzle that was saved before there were stages is read as it was" {
+  for row in [sent_by("ann"), Submission { ..dated(1), date: none }, dated(1)] {
+    saved = SubmissionV1 {
+      constructor: "an id",
+      byline: "ann",
+      submitted_at: row.submitted_at,
+      puzzle: row.puzzle,
+      is_accepted: row.stage is :accepted,
+      date: row.date,
+    }
+
+    expect Submission.upgrade(saved) == Submission { ..row, constructor: "an id" }
+  }
 }
