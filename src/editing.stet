@@ -3,7 +3,7 @@ import json { Json }
 import time { Date }
 import server/http { Request, Response, Staff }
 import server/verbs { Verbs }
-import ./state { AnswerSize, Clash, Clashing, database }
+import ./state { AnswerSize, Clash, Clashing, Version, database }
 
 pub fn add_routes(edit router: http.Router<Text>) {
   router.write("POST /puzzles/:id/accept", accept)
@@ -15,9 +15,12 @@ pub fn add_routes(edit router: http.Router<Text>) {
   router.with(http.Options { cpu: 1s }, group => group.write("PUT /long-answers", set_long_answers))
 }
 
-fn accept(caller: Staff<Text>, request: Request, id: Str) -> Response {
+// The version that the editor read.
+data Seen is http.Query { version: Version = 1 }
+
+fn accept(caller: Staff<Text>, request: Request, id: Str, seen: Seen) -> Response {
   database.write(request, caller, (state, tx) => {
-    state.accept(tx, id)
+    state.accept(tx, id, seen.version)
     http.empty(204)
   })
 }

@@ -9,6 +9,7 @@ pub data Summary {
   byline: Text,
   submitted_at: Moment,
   title: Text,
+  version: Version,
   status: Status,
   date: Date?,
 }
@@ -41,6 +42,7 @@ spec fn Summary.describes(self, row: Submission) -> Bool {
     and @byline == row.byline
     and @submitted_at == row.submitted_at
     and @title == row.puzzle.title
+    and @version == row.version
     and has_status(row, @status)
     and @date == row.date
 }
@@ -60,8 +62,17 @@ fn item_for(viewer: Viewer, filter: Filter, id: Str, row: Submission) -> Summary
   if not viewer.may_see(row) { return none }
   if filter.status is some(wanted) and row.status() != wanted { return none }
   if filter.first_day is some(first) and (try row.date).day_number() < first { return none }
-  Submission { constructor, byline, submitted_at, puzzle, date, .. } = row
-  Summary { id, constructor, byline, submitted_at, title: puzzle.title, status: row.status(), date }
+  Submission { constructor, byline, submitted_at, puzzle, version, date, .. } = row
+  Summary {
+    id,
+    constructor,
+    byline,
+    submitted_at,
+    title: puzzle.title,
+    version,
+    status: row.status(),
+    date,
+  }
 }
 
 // One page of the submissions that the viewer may see, oldest first. With no `status` it has all.

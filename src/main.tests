@@ -3,8 +3,10 @@ import server/access_test { Customer }
 import server/request_search
 import server/scenarios { Reply, TestClient, anonymous, as_user }
 import server/two_worlds
+import ./puzzle { Puzzle }
+import ./samples
 import ./scenes {
-  logged_in, put_date, put_password, sign_up, submit_grid, submit_ring, with_server,
+  logged_in, put_date, put_password, put_puzzle, sign_up, submit_grid, submit_ring, with_server,
 }
 
 // The next three tests find each route by themselves. If one of them can't make a request work,
@@ -16,7 +18,9 @@ fn set_up_customer(name: Str) -> Customer {
   chief = logged_in("chief")
   expect chief.put("/editors/{name}", "").status() == 204
   expect chief.delete("/editors/{name}").status() == 204
-  _ = submit_ring(constructor, "Waiting, by {name}")
+  waiting = submit_ring(constructor, "Waiting, by {name}").text_at("id")
+  revision = Puzzle { ..samples.bat(), title: "Revised, by {name}" }
+  expect put_puzzle(constructor, waiting, revision).status() == 200
   id = submit_ring(constructor, "Accepted, by {name}").text_at("id")
   expect chief.post("/puzzles/{id}/accept", "").status() == 204
   expect put_date(chief, id, "2027-06-01").status() == 204

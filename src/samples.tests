@@ -12,3 +12,4 @@ pub fn with_grid(rows: Rows) -> Puzzle {
 }
 
 pub fn ring() -> Puzzle { with_grid(["CAT", "O#O", "WAY"]) }
+pub fn bat() -> Puzzle { Puzzle { ..with_grid(["BAT", "O#O", "WAY"]), title: "Bat" } }

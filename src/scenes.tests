@@ -5,6 +5,7 @@ import server/scenarios { Reply, TestClient, anonymous, as_user, checkpoint, mov
 import ./clues { Clue }
 import ./grid { Rows }
 import ./main
+import ./puzzle { Puzzle }
 import ./samples
 
 pub fn with_server(scenario: fn()) {
@@ -44,11 +45,12 @@ pub fn editors_seen_by(chief: TestClient) -> List<Text> {
   List.filled_by(reply.int_at("editors.size"), i => reply.text_at("editors.{i}")).sorted()
 }
 
+pub fn puzzle_json(title: Str, rows: [Text], given: [Clue]) -> Text {
+  json.object().put("title", title).put("grid", rows).put("clues", given).finish()
+}
+
 pub fn send(client: TestClient, title: Str, rows: [Text], given: [Clue]) -> Reply {
-  client.post(
-    "/puzzles",
-    json.object().put("title", title).put("grid", rows).put("clues", given).finish(),
-  )
+  client.post("/puzzles", puzzle_json(title, rows, given))
 }
 
 // Sends the grid with rightly numbered clues.
@@ -58,6 +60,25 @@ pub fn submit_grid(client: TestClient, title: Str, rows: Rows) -> Reply {
 
 pub fn submit_ring(client: TestClient, title: Str) -> Reply {
   submit_grid(client, title, ["CAT", "O#O", "WAY"])
+}
+
+pub fn put_puzzle(client: TestClient, id: Str, sent: Puzzle) -> Reply {
+  client.put("/puzzles/{id}", puzzle_json(sent.title, sent.grid.rows, sent.clues))
+}
+
+// A reply's status, and a refusal's code, as in "204" or "409 clash".
+pub fn outcome(reply: Reply) -> Text {
+  if reply.status() < 300 {
+    "{reply.status()}"
+  } else {
+    "{reply.status()} {reply.text_at("error")}"
+  }
+}
+
+// A puzzle's title, status and version, as in "Ring submitted 1".
+pub fn standing(client: TestClient, id: Str) -> Text {
+  shown = client.get("/puzzles/{id}")
+  "{shown.text_at("title")} {shown.text_at("status")} {shown.int_at("version")}"
 }
 
 // Has the editor submit the grid and accept it, and returns its id.

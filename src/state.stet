@@ -1,5 +1,5 @@
 // The stored data, and the rules that every change to it follows. access.stet says who may see it.
-part access, clashes, lists, schedule, shut_out
+part access, clashes, decisions, lists, schedule, shut_out
 
 import error
 import json { Json }
@@ -14,12 +14,16 @@ import ./puzzle { Puzzle }
 
 pub type Stage = submitted | accepted
 
+// Each revision adds one.
+pub type Version = Int where it >= 1
+
 // `constructor` is the id of the member who sent it, and `byline` is their name.
 pub data Submission {
   constructor: Text,
   byline: Text,
   submitted_at: Moment,
   puzzle: Puzzle,
+  version: Version = 1,
   stage: Stage = :submitted,
   date: Date? = none,
 } where stage is :accepted or date is none
@@ -124,8 +128,10 @@ pub State is saved_state.Stored {
 
     is_as_sent = submissions.all_changes(before.submissions, (_, was, now) => match (was, now) {
       (none, some(added)) => added.constructor == tx.user_id
-      (some(earlier), some(later)) => later
+      (some(earlier), some(later)) if later.version == earlier.version => later
         == Submission { ..earlier, stage: later.stage, date: later.date }
+      (some(earlier), some(later)) =>
+        earlier.constructor == tx.user_id and later.is_revision_of(earlier)
       (some(removed), none) =>
         removed.constructor == tx.user_id or (is_editor and is_shut_out(tx, removed.constructor))
       (none, none) => true
@@ -134,9 +140,9 @@ pub State is saved_state.Stored {
     kept_as_sent = tx.keeps_rule("a submission stays as its constructor sent it", is_as_sent)
     proved require kept_as_sent
 
-    are_sound = submissions.all_changes(before.submissions, (_, was, now) => match (was, now) {
-      (none, some(added)) => added.puzzle.fault() is none
-      else => true
+    are_sound = submissions.all_changes(before.submissions, (_, was, now) => {
+      row = now else return true
+      was?.version == row.version or row.puzzle.fault() is none
     })
 
     kept_sound = tx.keeps_rule("only a sound puzzle gets in", are_sound)
@@ -210,6 +216,12 @@ pub State is saved_state.Stored {
   }
 }
 
+fn Submission.is_revision_of(self, earlier: Submission) -> Bool {
+  earlier.stage is :submitted
+    and @version - 1 == earlier.version
+    and self == Submission { ..earlier, puzzle: @puzzle, version: @version, stage: :submitted }
+}
+
 // Whether everything but this one submission is as it was.
 spec fn State.differs_only_at(self, was: State, id: Text) -> Bool {
   @submissions.differs_only_at(was.submissions, id) and @long_answer_size == was.long_answer_size
@@ -223,6 +235,7 @@ pub fn State.submit(edit self, edit tx: Tx, take puzzle: Puzzle) -> Text {
       and @submissions.row(result) is some(saved)
       and saved.puzzle == puzzle
       and saved.constructor == (old tx).user_id
+      and saved.version == 1
       and saved.stage is :submitted
       and @differs_only_at(old self, result)
   }
@@ -238,6 +251,37 @@ pub fn State.submit(edit self, edit tx: Tx, take puzzle: Puzzle) -> Text {
   })
 
   id
+}
+
+// Replaces a waiting puzzle for its constructor, and returns the new version.
+pub fn State.revise(edit self, tx: Tx, id: Text, take puzzle: Puzzle) -> Version {
+  claim succeeds
+    == ((old @submissions).row(id) is some(row)
+      and row.constructor == tx.user_id
+      and row.stage is :submitted
+      and puzzle.is_sound())
+  claim if succeeds and (old @submissions).row(id) is some(row) {
+    result == row.version + 1
+      and @submissions.row(id) == Submission { ..row, puzzle, version: result, stage: :submitted }
+  }
+
+  claim @differs_only_at(old self, id)
+
+  // A constructor can't find someone else's puzzle by trying to revise it.
+  claim if tx.role < editor_role and (old @submissions).row(id)?.constructor != tx.user_id {
+    fails error.Error(refusal) and identical(refusal, error.not_found())
+  }
+
+  found = @submission(writer_for(tx), id)
+  if found.constructor != tx.user_id {
+    fail error.forbidden("only its constructor may revise a puzzle")
+  }
+
+  found.refuse_if_accepted()
+  if puzzle.fault() is some(fault) { fail fault.refusal() }
+  version = found.version + 1
+  @submissions.put(id, Submission { ..found, puzzle, version, stage: :submitted })
+  version
 }
 
 // Only its constructor can withdraw a puzzle, and only until it's accepted.
@@ -259,24 +303,6 @@ pub fn State.withdraw(edit self, tx: Tx, id: Text) {
     fail error.forbidden("only its constructor may withdraw a puzzle")
   }
 
-  if found.stage is :accepted {
-    fail error.conflict("the puzzle has been accepted", code: "already_accepted")
-  }
-
+  found.refuse_if_accepted()
   @submissions.remove(id)
-}
-
-// Accepting a puzzle again changes nothing.
-pub fn State.accept(edit self, tx: Tx, id: Text) {
-  claim succeeds == (tx.role >= editor_role and (old @submissions).row(id) is not none)
-  claim if succeeds and (old @submissions).row(id) is some(row) {
-    @submissions.row(id) == Submission { ..row, stage: :accepted }
-  }
-
-  claim @differs_only_at(old self, id)
-
-  permit_editor(tx)
-  if not @submissions.update(id, submission => { submission.stage = :accepted }) {
-    fail error.not_found()
-  }
 }

@@ -47,10 +47,34 @@ test "a submission stays as its constructor sent it" {
   expect broken_rule("ann", state => state.submissions.put("ring", retitled)) == rule
 }
 
+fn revised(row: Submission) -> Submission {
+  Submission { ..row, puzzle: samples.bat(), version: row.version + 1, stage: :submitted }
+}
+
+test "only its constructor revises a puzzle, while it waits, and to the next version" {
+  rule = "a submission stays as its constructor sent it"
+  bat = revised(sent_by("ann"))
+  expect broken_rule("ann", state => state.submissions.put("ring", bat)) is none
+  expect broken_rule("eve", state => state.submissions.put("ring", bat)) == rule
+  expect broken_rule("eve", state => state.submissions.put("eve's", revised(sent_by("eve"))))
+    == rule
+  for bad in [
+    Submission { ..bat, version: 3 },
+    Submission { ..bat, stage: :accepted },
+    Submission { ..bat, submitted_at: Moment.epoch() + 1s },
+  ] {
+    expect broken_rule("ann", state => state.submissions.put("ring", bad)) == rule
+  }
+}
+
 test "only a sound puzzle gets in" {
   var lopsided = sent_by("bo")
   lopsided.puzzle = samples.with_grid(["CAT", "O#O", "WA#"])
   expect broken_rule("bo", state => state.submissions.put("new", lopsided))
+    == "only a sound puzzle gets in"
+
+  revision = Submission { ..revised(sent_by("ann")), puzzle: lopsided.puzzle }
+  expect broken_rule("ann", state => state.submissions.put("ring", revision))
     == "only a sound puzzle gets in"
 }
 

@@ -7,10 +7,14 @@ import ./clues { Clues }
 import ./entries { Direction, entries_of }
 import ./grid { Grid, Rows }
 import ./puzzle { Puzzle, Title }
-import ./state { database, State, Status, Summary, viewer_for }
+import ./state { database, State, Status, Summary, Version, viewer_for }
 
 pub fn add_routes(edit router: http.Router<Text>) {
-  router.with(http.Options { max_body: 256 << 10 }, group => group.write("POST /puzzles", submit))
+  router.with(http.Options { max_body: 256 << 10 }, group => {
+    group.write("POST /puzzles", submit)
+    group.write("PUT /puzzles/:id", revise)
+  })
+
   router.read("GET /puzzles", list)
   router.read("GET /puzzles/:id", show)
   router.write("DELETE /puzzles/:id", withdraw)
@@ -18,6 +22,11 @@ pub fn add_routes(edit router: http.Router<Text>) {
 }
 
 data NewPuzzle is Json { title: Title, grid: Rows, clues: Clues }
+
+fn NewPuzzle.puzzle(self) -> Puzzle {
+  Puzzle { title: @title, grid: Grid { rows: @grid }, clues: @clues }
+}
+
 data Receipt is Json { id: Text }
 
 fn submit(caller: SignedIn<Text>, request: Request, new: NewPuzzle) -> Response {
@@ -25,9 +34,25 @@ fn submit(caller: SignedIn<Text>, request: Request, new: NewPuzzle) -> Response 
     puzzle.title == new.title and puzzle.grid.rows == new.grid and puzzle.clues == new.clues
   }
 
-  sent = Puzzle { title: new.title, grid: Grid { rows: new.grid }, clues: new.clues }
+  sent = new.puzzle()
   database.write(request, caller, (state, tx) => {
     Created(Receipt { id: state.submit(edit tx, sent) }).respond()
+  })
+}
+
+data Revised is Json { version: Version }
+
+fn revise(caller: SignedIn<Text>, request: Request, id: Str, new: NewPuzzle) -> Response {
+  claim before State.revise(_, _, asked, puzzle) {
+    asked == id
+      and puzzle.title == new.title
+      and puzzle.grid.rows == new.grid
+      and puzzle.clues == new.clues
+  }
+
+  sent = new.puzzle()
+  database.write(request, caller, (state, tx) => {
+    http.json_of(200, Revised { version: state.revise(tx, id, sent) })
   })
 }
 
@@ -91,6 +116,7 @@ data Details {
   byline: Text,
   submitted_at: Moment,
   title: Text,
+  version: Version,
   status: Status,
   date: Date?,
   grid: Rows,
@@ -106,6 +132,7 @@ fn show(caller: SignedIn<Text>, request: Request, id: Str) -> Details {
       viewer == viewer_for(caller)
         and asked == id
         and result.title == found.puzzle.title
+        and result.version == found.version
         and result.grid == found.puzzle.grid.rows
         and result.clues == found.puzzle.clues
     }
@@ -119,6 +146,7 @@ fn show(caller: SignedIn<Text>, request: Request, id: Str) -> Details {
       byline: found.byline,
       submitted_at: found.submitted_at,
       title: found.puzzle.title,
+      version: found.version,
       status: found.status(),
       date: found.date,
       grid: found.puzzle.grid.rows,

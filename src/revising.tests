@@ -1,0 +1,116 @@
+// Revising a puzzle, and the version that an editor names.
+import tasks
+import server/scenarios { power_loss, start }
+import ./puzzle { Puzzle }
+import ./samples
+import ./scenes {
+  new_editor, outcome, put_date, put_puzzle, puzzle_json, sign_up, standing, submit_ring,
+  with_server,
+}
+
+test "a revision keeps its puzzle's place, and only its own version can be accepted"
+    with scenarios {
+  with_server(() => {
+    (ann, bob, eve) = (sign_up("ann"), sign_up("bob"), new_editor("eve"))
+    (id, later) = (submit_ring(ann, "Ring").text_at("id"), submit_ring(bob, "Ring").text_at("id"))
+    submitted_at = ann.get("/puzzles/{id}").text_at("submitted_at")
+
+    reply = put_puzzle(ann, id, samples.bat())
+    expect reply.status() == 200 and reply.int_at("version") == 2
+    listed = eve.get("/puzzles?status=submitted")
+    expect listed.text_at("puzzles.0.id") == id and listed.text_at("puzzles.1.id") == later
+    expect listed.text_at("puzzles.0.submitted_at") == submitted_at
+    expect listed.int_at("puzzles.0.version") == 2
+
+    for query in ["", "?version=1", "?version=3"] {
+      expect outcome(eve.post("/puzzles/{id}/accept{query}", "")) == "409 wrong_version"
+    }
+
+    for _ in 0..2 {
+      expect eve.post("/puzzles/{id}/accept?version=2", "").status() == 204
+    }
+
+    expect outcome(eve.post("/puzzles/{id}/accept", "")) == "409 wrong_version"
+    power_loss()
+    start([])
+
+    expect standing(ann, id) == "Bat accepted 2"
+    shown = ann.get("/puzzles/{id}")
+    expect List.filled_by(shown.int_at("answers.size"), i => shown.text_at("answers.{i}.answer"))
+      == ["BAT", "BOW", "TOY", "WAY"]
+    expect outcome(put_puzzle(ann, id, samples.ring())) == "409 already_accepted"
+  })
+}
+
+test "a version is a whole number from 1 up" with scenarios {
+  with_server(() => {
+    eve = new_editor("eve")
+    id = submit_ring(eve, "Ring").text_at("id")
+    for bad in ["0", "-1", "1.5", "1e0", "one", "", "%201", "1&version=2"] {
+      expect eve.post("/puzzles/{id}/accept?version={bad}", "").status() == 400
+    }
+
+    expect standing(eve, id) == "Ring submitted 1"
+  })
+}
+
+fn unsound() -> List<(Puzzle, Text)> {
+  [
+    (samples.with_grid(["#AT", "O#O", "WAY"]), "not_symmetric"),
+    (samples.with_grid(["AB", "##", "CD"]), "not_connected"),
+    (Puzzle { ..samples.ring(), clues: samples.ring().clues[..3] }, "misnumbered"),
+  ]
+}
+
+test "a revision has to be sound, but any other refusal comes first" with scenarios {
+  with_server(() => {
+    (ann, bob, eve) = (sign_up("ann"), sign_up("bob"), new_editor("eve"))
+    id = submit_ring(ann, "Ring").text_at("id")
+    for (bad, code) in unsound() { expect outcome(put_puzzle(ann, id, bad)) == "422 {code}" }
+    for sent in unsound().map(pair => pair.0) + [samples.bat()] {
+      expect put_puzzle(bob, id, sent).status() == 404
+      expect put_puzzle(eve, id, sent).status() == 403
+    }
+
+    expect standing(ann, id) == "Ring submitted 1"
+
+    expect eve.post("/puzzles/{id}/accept", "").status() == 204
+    expect put_date(eve, id, "2040-01-01").status() == 204
+    for (bad, _) in unsound() {
+      expect outcome(put_puzzle(ann, id, bad)) == "409 already_accepted"
+    }
+  })
+}
+
+test "a revision has a new submission's limits" with scenarios {
+  with_server(() => {
+    (ann, bat) = (sign_up("ann"), samples.bat())
+    path = "/puzzles/{submit_ring(ann, "Ring").text_at("id")}"
+    expect ann.put(path, puzzle_json("a".repeat(201), bat.grid.rows, bat.clues)).status() == 400
+    body = puzzle_json(bat.title, bat.grid.rows, bat.clues)
+    expect ann.put(path, body.pad_end(256 * 1024 + 1)).status() == 413
+    for version in [2, 3] {
+      expect ann.put(path, body.pad_end(256 * 1024)).int_at("version") == version
+    }
+  })
+}
+
+test "a puzzle that's revised as it's accepted is accepted as it was read, or not at all"
+    with scenarios {
+  reviser = each(0, 1)  // which request is Ann's
+  with_server(() => {
+    (ann, eve) = (sign_up("ann"), new_editor("eve"))
+    id = submit_ring(ann, "Ring").text_at("id")
+    replies = simulate(only: [], () => tasks.map_index(2, i => {
+      if i == reviser {
+        put_puzzle(ann, id, samples.bat())
+      } else {
+        eve.post("/puzzles/{id}/accept?version=1", "")
+      }
+    }))
+
+    ending = [standing(ann, id), outcome(replies[reviser]), outcome(replies[1 - reviser])]
+    expect ending == ["Ring accepted 1", "409 already_accepted", "204"]
+      or ending == ["Bat submitted 2", "200", "409 wrong_version"]
+  })
+}
