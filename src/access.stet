@@ -19,6 +19,10 @@ pub fn viewer_for(caller: http.SignedIn<Text>) -> Viewer {
 // Who a change is made for.
 fn writer_for(tx: Tx) -> Viewer { Viewer { id: tx.user_id, is_editor: tx.role >= editor_role } }
 
+fn writer_name(tx: Tx) -> Text {
+  tx.members.get(tx.user_id)?.name else panic("only a member can sign in")
+}
+
 fn permit_editor(tx: Tx) {
   if tx.role < editor_role { fail error.forbidden("only an editor may do that") }
 }

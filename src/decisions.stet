@@ -1,11 +1,24 @@
 // An editor's answer to a puzzle. Each names the version that they read.
 part of state
 
+pub type Decision = | rejected
+pub type NoteText = Text where 1 <= it.char_count() <= 2_000, "must have 1 to 2,000 characters"
+
+// `editor` is their name.
+pub data Note is Json {
+  decision: Decision,
+  version: Version,
+  text: NoteText,
+  editor: Text,
+  at: Moment,
+}
+
 // Accepting a puzzle again changes nothing.
 pub fn State.accept(edit self, tx: Tx, id: Text, version: Version) {
   claim succeeds
     == (tx.role >= editor_role
       and (old @submissions).row(id) is some(row)
+      and row.stage is not :rejected
       and row.version == version)
   claim if succeeds and (old @submissions).row(id) is some(row) {
     @submissions.row(id) == Submission { ..row, stage: :accepted }
@@ -15,8 +28,53 @@ pub fn State.accept(edit self, tx: Tx, id: Text, version: Version) {
 
   permit_editor(tx)
   found = error.found(@submissions.get(id))
+  found.refuse_if_rejected()
   found.refuse_unless_at(version)
   @submissions.put(id, Submission { ..found, stage: :accepted })
+}
+
+pub fn State.reject(edit self, tx: Tx, id: Text, version: Version, text: NoteText) {
+  claim succeeds
+    == (tx.role >= editor_role
+      and (old @submissions).row(id) is some(row)
+      and row.stage is :submitted
+      and row.version == version)
+  claim if succeeds and (old @submissions).row(id) is some(row) {
+    @submissions.row(id) is some(saved)
+      and saved == Submission { ..row, stage: :rejected, notes: saved.notes }
+      and saved.adds_note(row, tx, :rejected, text)
+  }
+
+  claim @differs_only_at(old self, id)
+
+  permit_editor(tx)
+  var found = error.found(@submissions.get(id))
+  found.refuse_if_accepted()
+  found.refuse_if_rejected()
+  found.refuse_unless_at(version)
+  found.stage = :rejected
+  found.notes.push(Note { decision: :rejected, version, text, editor: writer_name(tx), at: tx.now })
+  @submissions.put(id, found)
+}
+
+// Whether it has the notes of `was`, and then this one, about that version and by this writer.
+spec fn Submission.adds_note(
+  self,
+  was: Submission,
+  tx: Tx,
+  decision: Decision,
+  text: NoteText,
+) -> Bool {
+  tx.members.get(tx.user_id) is some(editor)
+    and @notes
+      == was.notes
+        + [Note { decision, version: was.version, text, editor: editor.name, at: tx.now }]
+}
+
+fn Submission.refuse_if_rejected(self) {
+  if @stage is :rejected {
+    fail error.conflict("the puzzle has been rejected", code: "already_rejected")
+  }
 }
 
 fn Submission.refuse_if_accepted(self) {

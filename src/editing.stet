@@ -3,10 +3,11 @@ import json { Json }
 import time { Date }
 import server/http { Request, Response, Staff }
 import server/verbs { Verbs }
-import ./state { AnswerSize, Clash, Clashing, Version, database }
+import ./state { AnswerSize, Clash, Clashing, NoteText, Version, database }
 
 pub fn add_routes(edit router: http.Router<Text>) {
   router.write("POST /puzzles/:id/accept", accept)
+  router.write("POST /puzzles/:id/reject", reject)
   router.write("PUT /puzzles/:id/date", schedule)
   router.write("DELETE /puzzles/:id/date", unschedule)
   router.read("GET /long-answers", show_long_answers)
@@ -21,6 +22,15 @@ data Seen is http.Query { version: Version = 1 }
 fn accept(caller: Staff<Text>, request: Request, id: Str, seen: Seen) -> Response {
   database.write(request, caller, (state, tx) => {
     state.accept(tx, id, seen.version)
+    http.empty(204)
+  })
+}
+
+data NewNote is Json { note: NoteText }
+
+fn reject(caller: Staff<Text>, request: Request, id: Str, seen: Seen, new: NewNote) -> Response {
+  database.write(request, caller, (state, tx) => {
+    state.reject(tx, id, seen.version, new.note)
     http.empty(204)
   })
 }

@@ -6,7 +6,8 @@ import server/two_worlds
 import ./puzzle { Puzzle }
 import ./samples
 import ./scenes {
-  logged_in, put_date, put_password, put_puzzle, sign_up, submit_grid, submit_ring, with_server,
+  logged_in, post_note, put_date, put_password, put_puzzle, sign_up, submit_grid, submit_ring,
+  with_server,
 }
 
 // The next three tests find each route by themselves. If one of them can't make a request work,
@@ -21,6 +22,8 @@ fn set_up_customer(name: Str) -> Customer {
   waiting = submit_ring(constructor, "Waiting, by {name}").text_at("id")
   revision = Puzzle { ..samples.bat(), title: "Revised, by {name}" }
   expect put_puzzle(constructor, waiting, revision).status() == 200
+  rejected = submit_ring(constructor, "Rejected, by {name}").text_at("id")
+  expect post_note(chief, rejected, "reject", "Not this time, {name}").status() == 204
   id = submit_ring(constructor, "Accepted, by {name}").text_at("id")
   expect chief.post("/puzzles/{id}/accept", "").status() == 204
   expect put_date(chief, id, "2027-06-01").status() == 204
@@ -28,7 +31,8 @@ fn set_up_customer(name: Str) -> Customer {
     people: [constructor],
     staff: [chief],
     staff_only: [
-      "/editors/*", "/puzzles/:id/accept", "/puzzles/:id/date", "/long-answers", "/shut-out/*",
+      "/editors/*", "/puzzles/:id/accept", "/puzzles/:id/reject", "/puzzles/:id/date",
+      "/long-answers", "/shut-out/*",
     ],
     leavers: [(spare, spare.new_request("POST", "/logout", ""))],
   }

@@ -4,7 +4,7 @@ import server/scenarios { power_loss, start }
 import ./puzzle { Puzzle }
 import ./samples
 import ./scenes {
-  new_editor, outcome, put_date, put_puzzle, puzzle_json, sign_up, standing, submit_ring,
+  new_editor, outcome, post_note, put_date, put_puzzle, puzzle_json, sign_up, standing, submit_ring,
   with_server,
 }
 
@@ -24,6 +24,7 @@ test "a revision keeps its puzzle's place, and only its own version can be accep
 
     for query in ["", "?version=1", "?version=3"] {
       expect outcome(eve.post("/puzzles/{id}/accept{query}", "")) == "409 wrong_version"
+      expect outcome(post_note(eve, id, "reject{query}", "No")) == "409 wrong_version"
     }
 
     for _ in 0..2 {
@@ -48,6 +49,7 @@ test "a version is a whole number from 1 up" with scenarios {
     id = submit_ring(eve, "Ring").text_at("id")
     for bad in ["0", "-1", "1.5", "1e0", "one", "", "%201", "1&version=2"] {
       expect eve.post("/puzzles/{id}/accept?version={bad}", "").status() == 400
+      expect post_note(eve, id, "reject?version={bad}", "No").status() == 400
     }
 
     expect standing(eve, id) == "Ring submitted 1"

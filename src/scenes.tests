@@ -66,6 +66,21 @@ pub fn put_puzzle(client: TestClient, id: Str, sent: Puzzle) -> Reply {
   client.put("/puzzles/{id}", puzzle_json(sent.title, sent.grid.rows, sent.clues))
 }
 
+// `verb` is the end of the path, with any query.
+pub fn post_note(client: TestClient, id: Str, verb: Str, note: Str) -> Reply {
+  client.post("/puzzles/{id}/{verb}", json.object().put("note", note).finish())
+}
+
+// Each as "decision version editor text".
+pub fn notes_on(client: TestClient, id: Str) -> List<Text> {
+  shown = client.get("/puzzles/{id}")
+  List.filled_by(shown.int_at("notes.size"), i => {
+    ["decision", "version", "editor", "text"]
+      .map(field => shown.text_at("notes.{i}.{field}"))
+      .join(" ")
+  })
+}
+
 // A reply's status, and a refusal's code, as in "204" or "409 clash".
 pub fn outcome(reply: Reply) -> Text {
   if reply.status() < 300 {

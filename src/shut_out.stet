@@ -1,11 +1,12 @@
 // Shutting a constructor out, and letting them back in.
 part of state
 
-// Removes their waiting puzzles and ends their tokens. They can't log in until they're let in.
+// Removes all but their accepted puzzles, and ends their tokens. They can't log in until they're
+// let in.
 pub fn State.shut_out(edit self, edit tx: Tx, member: Member, permission: Permission) {
   claim if succeeds {
     every id: Text {
-      if (old @submissions).row(id) is some(row) and row.is_waiting_from(member.id) {
+      if (old @submissions).row(id) is some(row) and row.is_unaccepted_from(member.id) {
         @submissions.row(id) is none
       } else {
         @submissions.row(id) == (old @submissions).row(id)
@@ -22,11 +23,11 @@ pub fn State.shut_out(edit self, edit tx: Tx, member: Member, permission: Permis
   tx.allow_when_full()
   members.disable(edit tx, member.id, permission, database)
   if not is_shut_out(tx, member.id) { panic("disabling a member shuts them out") }
-  waiting = @submissions.all_with_key(it => it.waiting, member.id).keys()
-  for done, id in waiting {
+  unaccepted = @submissions.all_with_key(it => it.unaccepted, member.id).keys()
+  for done, id in unaccepted {
     invariant every other: Text {
       @submissions.row(other)
-        == if waiting[..done].has(other) { none } else { (old @submissions).row(other) }
+        == if unaccepted[..done].has(other) { none } else { (old @submissions).row(other) }
     }
 
     @submissions.remove(id)
@@ -48,6 +49,6 @@ fn permit_shutting_out(tx: Tx, member: Member) {
 
 fn is_shut_out(tx: Tx, member_id: Str) -> Bool { tx.members.get(member_id)?.disabled == true }
 
-spec fn Submission.is_waiting_from(self, member_id: Text) -> Bool {
-  @constructor == member_id and @stage is :submitted
+spec fn Submission.is_unaccepted_from(self, member_id: Text) -> Bool {
+  @constructor == member_id and @stage is not :accepted
 }

@@ -1,7 +1,9 @@
 // Shutting a constructor out, and letting them back in.
 import tasks
 import server/scenarios { anonymous, power_loss, start }
-import ./scenes { logged_in, new_editor, put_date, sign_up, submit_ring, try_login, with_server }
+import ./scenes {
+  logged_in, new_editor, post_note, put_date, sign_up, submit_ring, try_login, with_server,
+}
 
 test "shutting out removes a constructor's waiting puzzles and no others, and keeps them out"
     with scenarios {
@@ -10,6 +12,8 @@ test "shutting out removes a constructor's waiting puzzles and no others, and ke
     ids = List.filled_by(4, i => submit_ring(ann, "Ann's {i}").text_at("id"))
     for id in ids[2..] { expect eve.post("/puzzles/{id}/accept", "").status() == 204 }
     expect put_date(eve, ids[3], "2027-06-01").status() == 204
+    expect post_note(eve, submit_ring(ann, "Rejected").text_at("id"), "reject", "No").status()
+      == 204
     kept = [ids[2], ids[3], submit_ring(bob, "Bob's").text_at("id")]
     shown = kept.map(id => eve.get("/puzzles/{id}").body)
 

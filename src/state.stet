@@ -12,7 +12,7 @@ import ./answers { answers_of, has_answer, has_answer_twice }
 import ./grid { Grid }
 import ./puzzle { Puzzle }
 
-pub type Stage = submitted | accepted
+pub type Stage = submitted | rejected | accepted
 
 // Each revision adds one.
 pub type Version = Int where it >= 1
@@ -26,6 +26,7 @@ pub data Submission {
   version: Version = 1,
   stage: Stage = :submitted,
   date: Date? = none,
+  notes: List<Note> = [],  // oldest first
 } where stage is :accepted or date is none
 
 pub Submission is store.Row {
@@ -54,15 +55,20 @@ data SubmissionV1 {
 
 pub SubmissionV1 is store.Row
 
-pub type Status = submitted | accepted | scheduled
+pub type Status = submitted | rejected | accepted | scheduled
 
 pub fn Submission.status(self) -> Status {
-  if @date is not none { :scheduled } else if @stage is :accepted { :accepted } else { :submitted }
+  match @stage {
+    :submitted => :submitted
+    :rejected => :rejected
+    :accepted => if @date is none { :accepted } else { :scheduled }
+  }
 }
 
 data Indexes {
   constructor: store.Index<Text>,
-  waiting: store.Index<Text>,  // by constructor, until it's accepted
+  waiting: store.Index<Text>,     // by constructor, for the quota
+  unaccepted: store.Index<Text>,  // by constructor, for a shut-out
   status: store.Index<Text>,
   day: store.Index<Int>,              // its date's day number
   own_day: store.Index<(Text, Int)>,  // the same, by constructor
@@ -79,8 +85,8 @@ Indexes is store.Indexes<Text, Submission> {
     }
 
     claim every member_id: Text {
-      @waiting.has(member_id)
-        == ((old @waiting).has(member_id) or submission.is_waiting_from(member_id))
+      @unaccepted.has(member_id)
+        == ((old @unaccepted).has(member_id) or submission.is_unaccepted_from(member_id))
     }
 
     claim @constructor.has(submission.constructor)
@@ -94,6 +100,7 @@ Indexes is store.Indexes<Text, Submission> {
 
     @constructor.add(submission.constructor)
     if submission.stage is :submitted { @waiting.add(submission.constructor) }
+    if submission.stage is not :accepted { @unaccepted.add(submission.constructor) }
     @status.add(submission.status().name)
     if submission.date is some(date) {
       @day.add(date.day_number())
@@ -129,7 +136,7 @@ pub State is saved_state.Stored {
     is_as_sent = submissions.all_changes(before.submissions, (_, was, now) => match (was, now) {
       (none, some(added)) => added.constructor == tx.user_id
       (some(earlier), some(later)) if later.version == earlier.version => later
-        == Submission { ..earlier, stage: later.stage, date: later.date }
+        == Submission { ..earlier, stage: later.stage, date: later.date, notes: later.notes }
       (some(earlier), some(later)) =>
         earlier.constructor == tx.user_id and later.is_revision_of(earlier)
       (some(removed), none) =>
@@ -150,7 +157,7 @@ pub State is saved_state.Stored {
 
     is_size_unchanged = long_answer_size == before.long_answer_size
     are_undecided = submissions.all_changes(before.submissions, (_, was, now) => {
-      was?.stage != Stage.accepted and now?.stage != Stage.accepted
+      was?.stage != Stage.accepted and (now is none or now?.stage == Stage.submitted)
     })
 
     kept_to_editors = tx.keeps_rule(
@@ -165,6 +172,23 @@ pub State is saved_state.Stored {
 
     kept_accepted = tx.keeps_rule("an accepted puzzle stays, and stays accepted", stay_accepted)
     proved require kept_accepted
+
+    stay_rejected = submissions.all_changes(before.submissions, (_, was, now) => {
+      was?.stage != Stage.rejected or now is none or now?.stage == Stage.rejected
+    })
+
+    kept_rejected = tx.keeps_rule("a rejection is never undone", stay_rejected)
+    proved require kept_rejected
+
+    are_notes_kept = submissions.all_changes(before.submissions, (_, was, now) => {
+      later = now else return true
+      earlier = was else return later.notes.is_empty()
+      later.notes == earlier.notes
+        or (is_editor and later.notes.first_items(earlier.notes.size) == earlier.notes)
+    })
+
+    kept_notes = tx.keeps_rule("only an editor adds a note, and it stays as it is", are_notes_kept)
+    proved require kept_notes
 
     is_history_kept = submissions.all_changes(before.submissions, (_, was, now) => {
       (old_date, new_date) = (was?.date, now?.date)
@@ -196,10 +220,10 @@ pub State is saved_state.Stored {
     // The library ends a request whose token has ended, even one that's under way.
     are_kept_out = submissions.all_changes(before.submissions, (_, was, now) => {
       sender = was?.constructor else now?.constructor else return true
-      not is_shut_out(tx, sender) or submissions.count_by(it => it.waiting, sender) == 0
+      not is_shut_out(tx, sender) or submissions.count_by(it => it.unaccepted, sender) == 0
     })
 
-    tx.guard_rule("someone who is shut out has no puzzle waiting", are_kept_out)
+    tx.guard_rule("someone who is shut out has only accepted puzzles", are_kept_out)
 
     // This limits how much one account can store. A request may break it.
     within_quota = submissions.count_by(it => it.waiting, tx.user_id) <= max_waiting
@@ -241,7 +265,7 @@ pub fn State.submit(edit self, edit tx: Tx, take puzzle: Puzzle) -> Text {
   }
 
   if puzzle.fault() is some(fault) { fail fault.refusal() }
-  byline = tx.members.get(tx.user_id)?.name else panic("only a member can sign in")
+  byline = writer_name(tx)
   id = tx.new_id()
   @submissions.insert(id, Submission {
     constructor: tx.user_id,
@@ -278,18 +302,19 @@ pub fn State.revise(edit self, tx: Tx, id: Text, take puzzle: Puzzle) -> Version
   }
 
   found.refuse_if_accepted()
+  found.refuse_if_rejected()
   if puzzle.fault() is some(fault) { fail fault.refusal() }
   version = found.version + 1
   @submissions.put(id, Submission { ..found, puzzle, version, stage: :submitted })
   version
 }
 
-// Only its constructor can withdraw a puzzle, and only until it's accepted.
+// Only its constructor can withdraw a puzzle, and not while it's accepted.
 pub fn State.withdraw(edit self, tx: Tx, id: Text) {
   claim succeeds
     == ((old @submissions).row(id) is some(row)
       and row.constructor == tx.user_id
-      and row.stage is :submitted)
+      and row.stage is not :accepted)
   claim if succeeds { @submissions.row(id) is none }
   claim @differs_only_at(old self, id)
 

@@ -18,12 +18,21 @@ fn dated(day_number: Int) -> Submission {
   Submission { ..sent_by("ann"), stage: :accepted, date: day(day_number) }
 }
 
+fn note(text: NoteText) -> Note {
+  Note { decision: :rejected, version: 1, text, editor: "eve", at: Moment.epoch() }
+}
+
+fn rejected() -> Submission {
+  Submission { ..sent_by("ann"), stage: :rejected, notes: [note("No")] }
+}
+
 // Returns the rule that stops `user_id` from making this edit, starting from a State in which Ann
-// has sent the puzzles "ring", "today" and "tomorrow". Eve is the only editor, and has accepted
-// her own puzzle, "eve's".
+// has sent the puzzles "ring", "rejected", "today" and "tomorrow". Eve is the only editor, and has
+// accepted her own puzzle, "eve's".
 fn broken_rule(user_id: Str, make_edit: fn(edit State)) -> Text? {
   var before = State {}
   before.submissions.insert("ring", sent_by("ann"))
+  before.submissions.insert("rejected", rejected())
   before.submissions.insert("today", dated(0))
   before.submissions.insert("tomorrow", dated(1))
   before.submissions.insert("eve's", Submission { ..sent_by("eve"), stage: :accepted })
@@ -84,6 +93,8 @@ test "only an editor makes decisions" {
   expect broken_rule("eve", state => state.submissions.put("ring", accepted)) is none
   expect broken_rule("ann", state => state.submissions.put("ring", accepted)) == rule
   expect broken_rule("ann", state => state.submissions.put("new", accepted)) == rule
+  expect broken_rule("eve", state => state.submissions.put("ring", rejected())) is none
+  expect broken_rule("ann", state => state.submissions.put("ring", rejected())) == rule
   expect broken_rule("ann", state => state.submissions.put("tomorrow", dated(2))) == rule
   expect broken_rule("ann", state => state.submissions.remove("today")) == rule
   expect broken_rule("ann", state => { state.long_answer_size = 9 }) == rule
@@ -97,6 +108,29 @@ test "an accepted puzzle stays, and stays accepted" {
 
   // No other rule stops an editor from removing a puzzle of her own.
   expect broken_rule("eve", state => state.submissions.remove("eve's")) == rule
+}
+
+test "a rejection is never undone" {
+  expect broken_rule("ann", state => state.submissions.remove("rejected")) is none
+  for stage in Stage.all.filter(stage => stage is not :rejected) {
+    undone = Submission { ..rejected(), stage }
+    expect broken_rule("eve", state => state.submissions.put("rejected", undone))
+      == "a rejection is never undone"
+  }
+}
+
+test "only an editor adds a note, and it stays as it is" {
+  rule = "only an editor adds a note, and it stays as it is"
+  forged = Submission { ..sent_by("ann"), notes: [note("Superb")] }
+  for id in ["ring", "new"] {
+    expect broken_rule("ann", state => state.submissions.put(id, forged)) == rule
+  }
+
+  altered: List<List<Note>> = [[], [note("Yes")], [note("Yes"), note("No")]]
+  for notes in altered {
+    row = Submission { ..rejected(), notes }
+    expect broken_rule("eve", state => state.submissions.put("rejected", row)) == rule
+  }
 }
 
 test "what has run can't be changed or added to" {
@@ -132,12 +166,13 @@ test "a new size leaves no upcoming puzzle with a clash" {
 }
 
 // Returns the rule that stops someone of that role from removing these puzzles. Zed is shut out,
-// and has "junk" and "more junk" waiting. Ann isn't, and has "ring".
-fn rule_against_removing(role: Int, ids: [Str]) -> Text? {
+// and has "junk" waiting and "more junk" at that stage. Ann isn't, and has "ring".
+fn rule_against_removing(role: Int, ids: [Str], stage: Stage = :submitted) -> Text? {
   var before = State {}, tx = saved_state.fake_tx("eve", Moment.epoch(), role)
   (ann, zed) = (add_member(edit tx, "ann"), add_member(edit tx, "zed"))
   members.disable(edit tx, zed, members.allowed_by_app(), database)
-  for id in ["junk", "more junk"] { before.submissions.insert(id, sent_by(zed)) }
+  before.submissions.insert("junk", sent_by(zed))
+  before.submissions.insert("more junk", Submission { ..sent_by(zed), stage })
   before.submissions.insert("ring", sent_by(ann))
   var after = copy before
   for id in ids { after.submissions.remove(id) }
@@ -156,9 +191,12 @@ test "only an editor removes someone else's puzzle, and only if they're shut out
   expect rule_against_removing(editor_role, ["junk", "more junk", "ring"]) == rule
 }
 
-test "someone who is shut out has no puzzle waiting" {
-  rule = "someone who is shut out has no puzzle waiting"
-  expect rule_against_removing(editor_role, ["junk"]) == rule
+test "someone who is shut out has only accepted puzzles" {
+  rule = "someone who is shut out has only accepted puzzles"
+  for stage in Stage.all {
+    expect rule_against_removing(editor_role, ["junk"], stage)
+      == if stage is :accepted { none } else { some(rule) }
+  }
 
   var tx = saved_state.fake_tx("", Moment.epoch())
   zed = add_member(edit tx, "zed")

@@ -7,7 +7,7 @@ import ./clues { Clues }
 import ./entries { Direction, entries_of }
 import ./grid { Grid, Rows }
 import ./puzzle { Puzzle, Title }
-import ./state { database, State, Status, Summary, Version, viewer_for }
+import ./state { database, Note, State, Status, Summary, Version, viewer_for }
 
 pub fn add_routes(edit router: http.Router<Text>) {
   router.with(http.Options { max_body: 256 << 10 }, group => {
@@ -122,6 +122,7 @@ data Details {
   grid: Rows,
   clues: Clues,
   answers: List<Answer>,
+  notes: List<Note>,
 }
 
 Details is Json { writes_null = true }
@@ -135,6 +136,7 @@ fn show(caller: SignedIn<Text>, request: Request, id: Str) -> Details {
         and result.version == found.version
         and result.grid == found.puzzle.grid.rows
         and result.clues == found.puzzle.clues
+        and result.notes == found.notes
     }
   }
 
@@ -156,6 +158,7 @@ fn show(caller: SignedIn<Text>, request: Request, id: Str) -> Details {
         direction: entry.direction,
         answer: entry.answer,
       }),
+      notes: found.notes,
     }
   })
 }
