@@ -1,7 +1,7 @@
 // An editor's answer to a puzzle. Each names the version that they read.
 part of state
 
-pub type Decision = | rejected
+pub type Decision = returned | rejected
 pub type NoteText = Text where 1 <= it.char_count() <= 2_000, "must have 1 to 2,000 characters"
 
 // `editor` is their name.
@@ -37,7 +37,7 @@ pub fn State.reject(edit self, tx: Tx, id: Text, version: Version, text: NoteTex
   claim succeeds
     == (tx.role >= editor_role
       and (old @submissions).row(id) is some(row)
-      and row.stage is :submitted
+      and row.stage is :submitted | :returned
       and row.version == version)
   claim if succeeds and (old @submissions).row(id) is some(row) {
     @submissions.row(id) is some(saved)
@@ -54,6 +54,41 @@ pub fn State.reject(edit self, tx: Tx, id: Text, version: Version, text: NoteTex
   found.refuse_unless_at(version)
   found.stage = :rejected
   found.notes.push(Note { decision: :rejected, version, text, editor: writer_name(tx), at: tx.now })
+  @submissions.put(id, found)
+}
+
+// Returns a puzzle to be revised, which ends its acceptance if it has one.
+pub fn State.send_back(edit self, tx: Tx, id: Text, version: Version, text: NoteText) {
+  claim succeeds
+    == (tx.role >= editor_role
+      and (old @submissions).row(id) is some(row)
+      and row.stage is not :rejected
+      and row.date is none
+      and not is_shut_out(tx, row.constructor)
+      and row.version == version)
+  claim if succeeds and (old @submissions).row(id) is some(row) {
+    @submissions.row(id) is some(saved)
+      and saved == Submission { ..row, stage: :returned, notes: saved.notes }
+      and saved.adds_note(row, tx, :returned, text)
+  }
+
+  claim @differs_only_at(old self, id)
+
+  permit_editor(tx)
+  var found = error.found(@submissions.get(id))
+  found.refuse_if_rejected()
+  found.refuse_if_run(today(tx))
+  if found.date is not none {
+    fail error.conflict("take the puzzle off the schedule first", code: "scheduled")
+  }
+
+  if is_shut_out(tx, found.constructor) {
+    fail error.conflict("its constructor is shut out", code: "shut_out")
+  }
+
+  found.refuse_unless_at(version)
+  found.stage = :returned
+  found.notes.push(Note { decision: :returned, version, text, editor: writer_name(tx), at: tx.now })
   @submissions.put(id, found)
 }
 

@@ -1,9 +1,10 @@
-// Rejecting a puzzle.
+// Rejecting a puzzle, and returning it to be revised.
+import tasks
 import server/scenarios { hour, move_clock }
 import ./samples
 import ./scenes {
-  accepted, new_editor, notes_on, outcome, post_note, put_date, put_puzzle, sign_up, standing,
-  submit_ring, with_server,
+  accepted, logged_in, new_editor, notes_on, outcome, post_note, put_date, put_password, put_puzzle,
+  sign_up, standing, submit_ring, with_server,
 }
 
 test "an editor rejects a puzzle with a note, and then it can only be withdrawn" with scenarios {
@@ -31,7 +32,9 @@ test "an editor rejects a puzzle with a note, and then it can only be withdrawn"
     expect bob.get("/puzzles/{id}").status() == 404
     for query in ["", "?version=2"] {
       expect outcome(eve.post("/puzzles/{id}/accept{query}", "")) == "409 already_rejected"
-      expect outcome(post_note(eve, id, "reject{query}", "No")) == "409 already_rejected"
+      for verb in ["reject", "return"] {
+        expect outcome(post_note(eve, id, "{verb}{query}", "No")) == "409 already_rejected"
+      }
     }
 
     for sent in [samples.bat(), samples.with_grid(["#AT"])] {
@@ -69,5 +72,106 @@ test "an accepted or scheduled puzzle can't be rejected, whatever the version" w
     }
 
     expect post_note(eve, "nothing", "reject?version=2", "No").status() == 404
+  })
+}
+
+test "an accepted puzzle that clashes is returned and refilled, and its new answers count"
+    with scenarios {
+  with_server(() => {
+    eve = new_editor("eve")
+    (a, b) = (accepted(eve, "A", ["CRUCIVERBAL"]), accepted(eve, "B", ["CRUCIVERBAL"]))
+    (c, d) = (accepted(eve, "C", ["WORDSMITHS"]), accepted(eve, "D", ["CRUCIVERBAL"]))
+    expect put_date(eve, a, "2040-01-01").status() == 204
+    expect outcome(put_date(eve, b, "2040-02-01")) == "409 clash"
+    expect post_note(eve, b, "return", "Refill it").status() == 204
+    expect outcome(put_date(eve, b, "2040-02-01")) == "409 not_accepted"
+
+    expect put_puzzle(eve, b, samples.with_grid(["WORDSMITHS"])).status() == 200
+    expect eve.post("/puzzles/{b}/accept?version=2", "").status() == 204
+    expect put_date(eve, b, "2040-02-01").status() == 204
+    refused = put_date(eve, c, "2040-05-01")
+    expect outcome(refused) == "409 clash" and refused.text_at("clashes.0.puzzle") == b
+    expect refused.text_at("clashes.0.answer") == "WORDSMITHS"
+    expect put_date(eve, c, "2040-05-02").status() == 204
+    expect put_date(eve, d, "2040-04-01").status() == 204
+  })
+}
+
+test "a puzzle with a date can't be returned, whatever the version" with scenarios {
+  with_server(() => {
+    eve = new_editor("eve")
+    (later, run) =
+      (accepted(eve, "A", ["CRUCIVERBAL"]), accepted(eve, "Ring", ["CAT", "O#O", "WAY"]))
+    expect put_date(eve, later, "2040-01-01").status() == 204
+    expect put_date(eve, run, "2027-03-01").status() == 204
+    for verb in ["return", "return?version=2"] {
+      expect outcome(post_note(eve, later, verb, "Too soon")) == "409 scheduled"
+      expect outcome(post_note(eve, run, verb, "Too late")) == "409 already_run"
+    }
+
+    expect eve.delete("/puzzles/{later}/date").status() == 204
+    expect post_note(eve, later, "return", "Refill it").status() == 204
+    expect notes_on(eve, later) == ["returned 1 eve Refill it"]
+  })
+}
+
+test "returned puzzles count toward the quota and rejected ones don't, and it stops only new ones"
+    with scenarios {
+  with_server(() => {
+    (ann, eve) = (sign_up("ann"), new_editor("eve"))
+    taken = List.filled_by(2, _ => submit_ring(ann, "Taken").text_at("id"))
+    for id in taken { expect eve.post("/puzzles/{id}/accept", "").status() == 204 }
+    ids = List.filled_by(100, _ => submit_ring(ann, "Ring").text_at("id"))
+    for id in taken {
+      expect post_note(eve, id, "return", "Refill it").status() == 204
+    }
+
+    expect submit_ring(ann, "New").status() == 409
+    expect put_puzzle(ann, taken[0], samples.bat()).status() == 200
+    expect ann.delete("/puzzles/{ids[0]}").status() == 204
+    for (at, status) in [(1, 409), (2, 201)] {
+      expect post_note(eve, ids[at], "reject", "No").status() == 204
+      expect submit_ring(ann, "New").status() == status
+    }
+  })
+}
+
+test "an editor who is over the quota can still do everything else" with scenarios {
+  with_server(() => {
+    (ann, eve) = (sign_up("ann"), new_editor("eve"))
+    taken = accepted(eve, "Taken", ["CAT"])
+    for _ in 0..100 { expect submit_ring(eve, "Ring").status() == 201 }
+    expect post_note(eve, taken, "return", "Refill it").status() == 204
+
+    id = submit_ring(ann, "Ring").text_at("id")
+    expect eve.post("/puzzles/{id}/accept", "").status() == 204
+    expect put_date(eve, id, "2040-01-01").status() == 204
+    expect eve.put("/shut-out/ann", "").status() == 204
+    expect put_password(eve, "eve password", "eve password").status() == 200
+    for path in ["/logout", "/logout-all"] {
+      expect logged_in("eve").post(path, "").status() == 204
+    }
+  })
+}
+
+test "whatever fails, two editors' acknowledged notes are kept, and a retry adds none twice"
+    with scenarios {
+  with_server(() => {
+    editors = [new_editor("eve"), new_editor("fay")].map(
+      editor => editor.with_header("idempotency-key", "key")
+    )
+    ann = sign_up("ann")
+    id = submit_ring(ann, "Ring").text_at("id")
+    expected = editors.map(editor => "returned 1 {editor.name} Again")
+    replies = simulate(() => tasks.map_index(2, i => post_note(editors[i], id, "return", "Again")))
+    for i, reply in replies {
+      if reply.end is :status(204) { expect notes_on(ann, id).has(expected[i]) }
+    }
+
+    for editor in editors {
+      expect post_note(editor, id, "return", "Again").status() == 204
+    }
+
+    expect notes_on(ann, id).sorted() == expected
   })
 }

@@ -8,6 +8,7 @@ import ./state { AnswerSize, Clash, Clashing, NoteText, Version, database }
 pub fn add_routes(edit router: http.Router<Text>) {
   router.write("POST /puzzles/:id/accept", accept)
   router.write("POST /puzzles/:id/reject", reject)
+  router.write("POST /puzzles/:id/return", send_back)
   router.write("PUT /puzzles/:id/date", schedule)
   router.write("DELETE /puzzles/:id/date", unschedule)
   router.read("GET /long-answers", show_long_answers)
@@ -31,6 +32,13 @@ data NewNote is Json { note: NoteText }
 fn reject(caller: Staff<Text>, request: Request, id: Str, seen: Seen, new: NewNote) -> Response {
   database.write(request, caller, (state, tx) => {
     state.reject(tx, id, seen.version, new.note)
+    http.empty(204)
+  })
+}
+
+fn send_back(caller: Staff<Text>, request: Request, id: Str, seen: Seen, new: NewNote) -> Response {
+  database.write(request, caller, (state, tx) => {
+    state.send_back(tx, id, seen.version, new.note)
     http.empty(204)
   })
 }

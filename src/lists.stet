@@ -19,6 +19,7 @@ pub Summary is Json { writes_null = true }
 spec fn has_status(row: Submission, status: Status) -> Bool {
   match status {
     :submitted => row.stage is :submitted
+    :returned => row.stage is :returned
     :rejected => row.stage is :rejected
     :accepted => row.stage is :accepted and row.date is none
     :scheduled => row.date is not none

@@ -20,6 +20,7 @@ fn set_up_customer(name: Str) -> Customer {
   expect chief.put("/editors/{name}", "").status() == 204
   expect chief.delete("/editors/{name}").status() == 204
   waiting = submit_ring(constructor, "Waiting, by {name}").text_at("id")
+  expect post_note(chief, waiting, "return", "Try again, {name}").status() == 204
   revision = Puzzle { ..samples.bat(), title: "Revised, by {name}" }
   expect put_puzzle(constructor, waiting, revision).status() == 200
   rejected = submit_ring(constructor, "Rejected, by {name}").text_at("id")
@@ -31,8 +32,8 @@ fn set_up_customer(name: Str) -> Customer {
     people: [constructor],
     staff: [chief],
     staff_only: [
-      "/editors/*", "/puzzles/:id/accept", "/puzzles/:id/reject", "/puzzles/:id/date",
-      "/long-answers", "/shut-out/*",
+      "/editors/*", "/puzzles/:id/accept", "/puzzles/:id/reject", "/puzzles/:id/return",
+      "/puzzles/:id/date", "/long-answers", "/shut-out/*",
     ],
     leavers: [(spare, spare.new_request("POST", "/logout", ""))],
   }

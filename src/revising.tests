@@ -4,8 +4,8 @@ import server/scenarios { power_loss, start }
 import ./puzzle { Puzzle }
 import ./samples
 import ./scenes {
-  new_editor, outcome, post_note, put_date, put_puzzle, puzzle_json, sign_up, standing, submit_ring,
-  with_server,
+  new_editor, notes_on, outcome, post_note, put_date, put_puzzle, puzzle_json, sign_up, standing,
+  submit_ring, with_server,
 }
 
 test "a revision keeps its puzzle's place, and only its own version can be accepted"
@@ -14,6 +14,9 @@ test "a revision keeps its puzzle's place, and only its own version can be accep
     (ann, bob, eve) = (sign_up("ann"), sign_up("bob"), new_editor("eve"))
     (id, later) = (submit_ring(ann, "Ring").text_at("id"), submit_ring(bob, "Ring").text_at("id"))
     submitted_at = ann.get("/puzzles/{id}").text_at("submitted_at")
+    for note in ["Lose CAT", "And retitle it"] {
+      expect post_note(eve, id, "return", note).status() == 204
+    }
 
     reply = put_puzzle(ann, id, samples.bat())
     expect reply.status() == 200 and reply.int_at("version") == 2
@@ -24,7 +27,9 @@ test "a revision keeps its puzzle's place, and only its own version can be accep
 
     for query in ["", "?version=1", "?version=3"] {
       expect outcome(eve.post("/puzzles/{id}/accept{query}", "")) == "409 wrong_version"
-      expect outcome(post_note(eve, id, "reject{query}", "No")) == "409 wrong_version"
+      for verb in ["reject", "return"] {
+        expect outcome(post_note(eve, id, "{verb}{query}", "No")) == "409 wrong_version"
+      }
     }
 
     for _ in 0..2 {
@@ -39,7 +44,9 @@ test "a revision keeps its puzzle's place, and only its own version can be accep
     shown = ann.get("/puzzles/{id}")
     expect List.filled_by(shown.int_at("answers.size"), i => shown.text_at("answers.{i}.answer"))
       == ["BAT", "BOW", "TOY", "WAY"]
+    expect notes_on(ann, id) == ["returned 1 eve Lose CAT", "returned 1 eve And retitle it"]
     expect outcome(put_puzzle(ann, id, samples.ring())) == "409 already_accepted"
+    expect outcome(post_note(eve, id, "reject?version=2", "No")) == "409 already_accepted"
   })
 }
 
@@ -49,7 +56,9 @@ test "a version is a whole number from 1 up" with scenarios {
     id = submit_ring(eve, "Ring").text_at("id")
     for bad in ["0", "-1", "1.5", "1e0", "one", "", "%201", "1&version=2"] {
       expect eve.post("/puzzles/{id}/accept?version={bad}", "").status() == 400
-      expect post_note(eve, id, "reject?version={bad}", "No").status() == 400
+      for verb in ["reject", "return"] {
+        expect post_note(eve, id, "{verb}?version={bad}", "No").status() == 400
+      }
     }
 
     expect standing(eve, id) == "Ring submitted 1"
@@ -68,13 +77,14 @@ test "a revision has to be sound, but any other refusal comes first" with scenar
   with_server(() => {
     (ann, bob, eve) = (sign_up("ann"), sign_up("bob"), new_editor("eve"))
     id = submit_ring(ann, "Ring").text_at("id")
+    expect post_note(eve, id, "return", "Lose CAT").status() == 204
     for (bad, code) in unsound() { expect outcome(put_puzzle(ann, id, bad)) == "422 {code}" }
     for sent in unsound().map(pair => pair.0) + [samples.bat()] {
       expect put_puzzle(bob, id, sent).status() == 404
       expect put_puzzle(eve, id, sent).status() == 403
     }
 
-    expect standing(ann, id) == "Ring submitted 1"
+    expect standing(ann, id) == "Ring returned 1"
 
     expect eve.post("/puzzles/{id}/accept", "").status() == 204
     expect put_date(eve, id, "2040-01-01").status() == 204

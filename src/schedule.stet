@@ -17,6 +17,12 @@ fn Submission.has_run(self, by_date: Date) -> Bool {
   @date is some(date) and date <= by_date
 }
 
+fn Submission.refuse_if_run(self, by_date: Date) {
+  if @has_run(by_date) {
+    fail error.conflict("the puzzle has already run", code: "already_run")
+  }
+}
+
 // Gives an accepted puzzle a date or moves it to another, or with none takes it off the schedule.
 pub fn State.set_date(edit self, tx: Tx, id: Text, date: Date?) {
   claim if succeeds { @submissions.row(id) is some(saved) and saved.date == date }
@@ -52,10 +58,7 @@ pub fn State.set_date(edit self, tx: Tx, id: Text, date: Date?) {
     fail error.conflict("the puzzle hasn't been accepted", code: "not_accepted")
   }
 
-  if current.has_run(today(tx)) {
-    fail error.conflict("the puzzle has already run", code: "already_run")
-  }
-
+  current.refuse_if_run(today(tx))
   if date is some(wanted) {
     if wanted < today(tx) {
       fail error.conflict("that date has passed", code: "date_passed")

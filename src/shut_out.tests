@@ -2,7 +2,8 @@
 import tasks
 import server/scenarios { anonymous, power_loss, start }
 import ./scenes {
-  logged_in, new_editor, post_note, put_date, sign_up, submit_ring, try_login, with_server,
+  logged_in, new_editor, notes_on, outcome, post_note, put_date, sign_up, standing, submit_ring,
+  try_login, with_server,
 }
 
 test "shutting out removes a constructor's waiting puzzles and no others, and keeps them out"
@@ -94,5 +95,55 @@ test "a puzzle that's sent while its constructor is being shut out doesn't stay"
     }
 
     expect eve.get("/puzzles?status=submitted").int_at("puzzles.size") == 0
+  })
+}
+
+test "only an accepted puzzle outlasts a shut-out, and it can't be returned until they're let in"
+    with scenarios {
+  with_server(() => {
+    (ann, eve) = (sign_up("ann"), new_editor("eve"))
+    ids = List.filled_by(4, _ => submit_ring(ann, "Ring").text_at("id"))
+    expect post_note(eve, ids[1], "return", "Lose CAT").status() == 204
+    expect post_note(eve, ids[2], "reject", "No").status() == 204
+    expect eve.post("/puzzles/{ids[3]}/accept", "").status() == 204
+
+    expect eve.put("/shut-out/ann", "").status() == 204
+    expect ids.map(id => eve.get("/puzzles/{id}").status()) == [404, 404, 404, 200]
+    for verb in ["return", "return?version=2"] {
+      expect outcome(post_note(eve, ids[3], verb, "Lose CAT")) == "409 shut_out"
+    }
+
+    expect standing(eve, ids[3]) == "Ring accepted 1" and notes_on(eve, ids[3]).is_empty()
+
+    expect put_date(eve, ids[3], "2040-01-01").status() == 204
+    expect outcome(post_note(eve, ids[3], "return", "Lose CAT")) == "409 scheduled"
+    expect eve.delete("/puzzles/{ids[3]}/date").status() == 204
+
+    expect eve.delete("/shut-out/ann").status() == 204
+    expect post_note(eve, ids[3], "return", "Lose CAT").status() == 204
+  })
+}
+
+test "a puzzle that's returned while its constructor is being shut out goes, or stays accepted"
+    with scenarios {
+  returner = each(0, 1)  // which request is the return
+  with_server(() => {
+    eve = new_editor("eve")
+    id = submit_ring(sign_up("ann"), "Ring").text_at("id")
+    expect eve.post("/puzzles/{id}/accept", "").status() == 204
+    replies = simulate(only: [], () => tasks.map_index(2, i => {
+      if i == returner {
+        post_note(eve, id, "return", "Lose CAT")
+      } else {
+        eve.put("/shut-out/ann", "")
+      }
+    }))
+
+    expect replies[1 - returner].status() == 204
+    if replies[returner].status() == 204 {
+      expect eve.get("/puzzles/{id}").status() == 404
+    } else {
+      expect outcome(replies[returner]) == "409 shut_out" and standing(eve, id) == "Ring accepted 1"
+    }
   })
 }

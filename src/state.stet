@@ -12,7 +12,7 @@ import ./answers { answers_of, has_answer, has_answer_twice }
 import ./grid { Grid }
 import ./puzzle { Puzzle }
 
-pub type Stage = submitted | rejected | accepted
+pub type Stage = submitted | returned | rejected | accepted
 
 // Each revision adds one.
 pub type Version = Int where it >= 1
@@ -55,15 +55,18 @@ data SubmissionV1 {
 
 pub SubmissionV1 is store.Row
 
-pub type Status = submitted | rejected | accepted | scheduled
+pub type Status = submitted | returned | rejected | accepted | scheduled
 
 pub fn Submission.status(self) -> Status {
   match @stage {
     :submitted => :submitted
+    :returned => :returned
     :rejected => :rejected
     :accepted => if @date is none { :accepted } else { :scheduled }
   }
 }
+
+fn Submission.is_waiting(self) -> Bool { @stage is :submitted | :returned }
 
 data Indexes {
   constructor: store.Index<Text>,
@@ -99,7 +102,7 @@ Indexes is store.Indexes<Text, Submission> {
     }
 
     @constructor.add(submission.constructor)
-    if submission.stage is :submitted { @waiting.add(submission.constructor) }
+    if submission.is_waiting() { @waiting.add(submission.constructor) }
     if submission.stage is not :accepted { @unaccepted.add(submission.constructor) }
     @status.add(submission.status().name)
     if submission.date is some(date) {
@@ -167,10 +170,13 @@ pub State is saved_state.Stored {
     proved require kept_to_editors
 
     stay_accepted = submissions.all_changes(before.submissions, (_, was, now) => {
-      was?.stage != Stage.accepted or now?.stage == Stage.accepted
+      was?.stage != Stage.accepted
+        or now?.stage == Stage.accepted
+        or (now?.stage == Stage.returned and was?.date is none)
     })
 
-    kept_accepted = tx.keeps_rule("an accepted puzzle stays, and stays accepted", stay_accepted)
+    kept_accepted =
+      tx.keeps_rule("an acceptance ends only by a return, with no date", stay_accepted)
     proved require kept_accepted
 
     stay_rejected = submissions.all_changes(before.submissions, (_, was, now) => {
@@ -225,8 +231,10 @@ pub State is saved_state.Stored {
 
     tx.guard_rule("someone who is shut out has only accepted puzzles", are_kept_out)
 
-    // This limits how much one account can store. A request may break it.
+    // This limits how much one account can send. A request may break it. Returns can take someone
+    // over the limit, so it only applies to a new puzzle.
     within_quota = submissions.count_by(it => it.waiting, tx.user_id) <= max_waiting
+      or submissions.all_changes(before.submissions, (_, was, _) => was is not none)
     tx.guard_rule(
       "a constructor has a limited number of puzzles waiting",
       within_quota,
@@ -241,7 +249,7 @@ pub State is saved_state.Stored {
 }
 
 fn Submission.is_revision_of(self, earlier: Submission) -> Bool {
-  earlier.stage is :submitted
+  earlier.is_waiting()
     and @version - 1 == earlier.version
     and self == Submission { ..earlier, puzzle: @puzzle, version: @version, stage: :submitted }
 }
@@ -282,7 +290,7 @@ pub fn State.revise(edit self, tx: Tx, id: Text, take puzzle: Puzzle) -> Version
   claim succeeds
     == ((old @submissions).row(id) is some(row)
       and row.constructor == tx.user_id
-      and row.stage is :submitted
+      and row.stage is :submitted | :returned
       and puzzle.is_sound())
   claim if succeeds and (old @submissions).row(id) is some(row) {
     result == row.version + 1

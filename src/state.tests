@@ -22,6 +22,10 @@ fn note(text: NoteText) -> Note {
   Note { decision: :rejected, version: 1, text, editor: "eve", at: Moment.epoch() }
 }
 
+fn returned_to(constructor: Str) -> Submission {
+  Submission { ..sent_by(constructor), stage: :returned }
+}
+
 fn rejected() -> Submission {
   Submission { ..sent_by("ann"), stage: :rejected, notes: [note("No")] }
 }
@@ -95,16 +99,23 @@ test "only an editor makes decisions" {
   expect broken_rule("ann", state => state.submissions.put("new", accepted)) == rule
   expect broken_rule("eve", state => state.submissions.put("ring", rejected())) is none
   expect broken_rule("ann", state => state.submissions.put("ring", rejected())) == rule
+  expect broken_rule("ann", state => state.submissions.put("ring", returned_to("ann"))) == rule
   expect broken_rule("ann", state => state.submissions.put("tomorrow", dated(2))) == rule
   expect broken_rule("ann", state => state.submissions.remove("today")) == rule
   expect broken_rule("ann", state => { state.long_answer_size = 9 }) == rule
 }
 
-test "an accepted puzzle stays, and stays accepted" {
-  rule = "an accepted puzzle stays, and stays accepted"
+test "an acceptance ends only by a return, with no date" {
+  rule = "an acceptance ends only by a return, with no date"
   unscheduled = Submission { ..dated(1), date: none }
   expect broken_rule("eve", state => state.submissions.put("tomorrow", unscheduled)) is none
   expect broken_rule("eve", state => state.submissions.put("tomorrow", sent_by("ann"))) == rule
+  expect broken_rule("eve", state => state.submissions.put("tomorrow", returned_to("ann"))) == rule
+  expect broken_rule("eve", state => state.submissions.put("eve's", returned_to("eve"))) is none
+  for stage in [Stage.submitted, :rejected] {
+    ended = Submission { ..sent_by("eve"), stage }
+    expect broken_rule("eve", state => state.submissions.put("eve's", ended)) == rule
+  }
 
   // No other rule stops an editor from removing a puzzle of her own.
   expect broken_rule("eve", state => state.submissions.remove("eve's")) == rule
