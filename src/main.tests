@@ -55,6 +55,19 @@ test "no other constructor can tell that Ann has submitted a puzzle" with scenar
   })
 }
 
+test "no other constructor can tell that Ann's puzzle has a note" with scenarios {
+  verb = each("return", "reject")
+  two_worlds.run(with_server, worlds => {
+    (ann, bo, chief) = (sign_up("ann"), set_up_customer("bo").people[0], logged_in("chief"))
+    id = submit_ring(ann, "Ring").text_at("id")
+    _ = worlds.secretly(
+      owner: ann,
+      outsiders: [bo, anonymous()],
+      () => post_note(chief, id, verb, "Secret"),
+    )
+  })
+}
+
 // Returns the reply to the submission.
 fn submit_and_schedule(constructor: TestClient, chief: TestClient, row: Str, date: Str) -> Reply {
   reply = submit_grid(constructor, "For {date}", [row])

@@ -1,9 +1,15 @@
 // Takes generated steps on both the server and a plain list of puzzles, and compares every list and
-// refusal. The model is written from SPEC.md and NOTES.md, and shares none of the server's code.
+// refusal. The model is written from SPEC.md, NOTES.md and README.md, and shares none of the
+// server's code.
 import json
 import time
 import server/scenarios { Reply, TestClient, day, move_clock, power_loss, start }
-import ./scenes { logged_in, new_editor, put_date, sign_up, submit_grid, with_server }
+import ./puzzle { Puzzle }
+import ./samples
+import ./scenes {
+  logged_in, new_editor, notes_on, post_note, put_date, put_puzzle, sign_up, submit_grid,
+  with_server,
+}
 
 // Eve is the editor.
 type Person = ann | bo | eve
@@ -29,10 +35,19 @@ table When   | days: Int {
 type Pick = Int where 0 <= it <= 5  // which of the puzzles
 type Letters = Int where 5 <= it <= 9
 
+// The version that an editor names, counted from the puzzle's own.
+table Named | offset: Int {
+  current   | 0
+  next      | 1
+}
+
 type Step =
   | submit(Person, Sample)
   | withdraw(Person, Pick)
-  | accept(Pick)
+  | revise(Person, Pick, Sample)
+  | accept(Pick, Named)
+  | send_back(Pick, Named)
+  | reject(Pick, Named)
   | schedule(Pick, When)
   | unschedule(Pick)
   | set_long(Letters)
@@ -43,7 +58,16 @@ type Step =
 type Steps = List<Step> where it.size <= 12
 
 // Days count from the scene's first.
-data Sent { id: Text, by: Person, sample: Sample, is_accepted: Bool = false, day: Int? = none }
+data Sent {
+  id: Text,
+  by: Person,
+  sample: Sample,
+  stage: Text = "submitted",
+  version: Int = 1,
+  notes: List<Text> = [],
+  day: Int? = none,
+}
+
 data Desk { puzzles: List<Sent> = [], long: Int = 8, today: Int = 0 }
 
 fn date_on(number: Int) -> Text {
@@ -51,7 +75,7 @@ fn date_on(number: Int) -> Text {
 }
 
 fn Sent.status(self) -> Str {
-  if @day is not none { "scheduled" } else if @is_accepted { "accepted" } else { "submitted" }
+  if @day is not none { "scheduled" } else { @stage }
 }
 
 // Each as "answer id title date", sorted.
@@ -92,7 +116,7 @@ fn Desk.set_day(edit self, at: Int, wanted: Int?, reply: Reply) {
   clashes = if wanted is some(on) { @clashes(sent, on) } else { [] }
   expected = if wanted == sent.day {
     ""
-  } else if not sent.is_accepted {
+  } else if sent.stage != "accepted" {
     "not_accepted"
   } else if sent.day is some(ran) and ran <= @today {
     "already_run"
@@ -127,6 +151,42 @@ fn Desk.set_long(edit self, letters: Int, reply: Reply) {
   }
 }
 
+fn Sent.revise(edit self, by: Person, client: TestClient, sample: Sample) {
+  grid = samples.with_grid(sample.rows.words().map(row => Text(row)))
+  reply = put_puzzle(client, @id, Puzzle { ..grid, title: sample.name })
+  if by != @by {
+    expect reply.status() == if by is :eve { 403 } else { 404 }
+  } else if @stage is "accepted" | "rejected" {
+    expect error_in(reply) == "already_{@stage}"
+  } else {
+    @sample = sample
+    @stage = "submitted"
+    @version += 1
+    expect reply.int_at("version") == @version
+  }
+}
+
+// `verb` is "accept", "return" or "reject".
+fn Desk.decide(edit self, eve: TestClient, verb: Str, pick: Pick, named: Named) {
+  edit sent = @puzzles[pick % @puzzles.size]
+  expected = match (verb, sent.status()) {
+    (_, "rejected") => "already_rejected"
+    ("reject", "accepted" | "scheduled") => "already_accepted"
+    ("return", "scheduled") => if sent.day is some(on) and on <= @today {
+      "already_run"
+    } else {
+      "scheduled"
+    }
+    else => if named is :current { "" } else { "wrong_version" }
+  }
+
+  (path, text) = ("{verb}?version={sent.version + named.offset}", "Note {sent.notes.size}")
+  expect error_in(post_note(eve, sent.id, path, text)) == expected
+  if expected != "" { return }
+  sent.stage = "{verb}ed"
+  if verb != "accept" { sent.notes.push("{verb}ed {sent.version} eve {text}") }
+}
+
 fn Desk.take_step(edit self, edit clients: List<TestClient>, step: Step) {
   eve = copy clients[Int(Person.eve)]
   match step {
@@ -138,7 +198,7 @@ fn Desk.take_step(edit self, edit clients: List<TestClient>, step: Step) {
       sent = copy @puzzles[pick % @puzzles.size]
       expected = if sent.by != by {
         if by is :eve { 403 } else { 404 }
-      } else if sent.is_accepted {
+      } else if sent.stage == "accepted" {
         409
       } else {
         204
@@ -147,11 +207,10 @@ fn Desk.take_step(edit self, edit clients: List<TestClient>, step: Step) {
       expect clients[Int(by)].delete("/puzzles/{sent.id}").status() == expected
       if expected == 204 { @puzzles.retain(other => other.id != sent.id) }
     }
-    :accept(pick) => {
-      edit sent = @puzzles[pick % @puzzles.size]
-      expect eve.post("/puzzles/{sent.id}/accept", "").status() == 204
-      sent.is_accepted = true
-    }
+    :revise(by, pick, sample) => @puzzles[pick % @puzzles.size].revise(by, clients[Int(by)], sample)
+    :accept(pick, named) => @decide(eve, "accept", pick, named)
+    :send_back(pick, named) => @decide(eve, "return", pick, named)
+    :reject(pick, named) => @decide(eve, "reject", pick, named)
     :schedule(pick, when) => {
       (at, on) = (pick % @puzzles.size, @today + when.days)
       @set_day(at, on, put_date(eve, @puzzles[at].id, date_on(on)))
@@ -185,7 +244,9 @@ fn expect_list(client: TestClient, path: Str, expected: [Sent]) {
   loop {
     page = client.get("{path}limit=2&cursor={cursor}")
     for i in 0..page.int_at("puzzles.size") {
-      fields = ["id", "byline", "title", "status"].map(field => page.text_at("puzzles.{i}.{field}"))
+      fields = ["id", "byline", "title", "version", "status"].map(
+        field => page.text_at("puzzles.{i}.{field}")
+      )
       shown.push("{fields.join(" ")} {page.json_at("puzzles.{i}.date")}")
     }
 
@@ -195,14 +256,14 @@ fn expect_list(client: TestClient, path: Str, expected: [Sent]) {
 
   expect shown == expected.map(sent => {
     date = if sent.day is some(on) { json.quote(date_on(on)) } else { "null" }
-    "{sent.id} {sent.by.name} {sent.sample.name} {sent.status()} {date}"
+    "{sent.id} {sent.by.name} {sent.sample.name} {sent.version} {sent.status()} {date}"
   })
 }
 
 fn Desk.expect_lists(self, person: Person, client: TestClient) {
   seen = @puzzles.filter(sent => person is :eve or sent.by == person)
   expect_list(client, "/puzzles?", seen)
-  for status in ["submitted", "accepted", "scheduled"] {
+  for status in ["submitted", "returned", "rejected", "accepted", "scheduled"] {
     expect_list(client, "/puzzles?status={status}&", seen.filter(sent => sent.status() == status))
   }
 
@@ -218,13 +279,14 @@ const opening: List<Step> = [
   :submit(:bo, :seven),
   :submit(:ann, :seven),
   :submit(:ann, :echo),
-  :accept(0),
-  :accept(1),
-  :accept(2),
-  :accept(3),
+  :accept(0, :current),
+  :accept(1, :current),
+  :accept(2, :current),
+  :accept(3, :current),
   :schedule(0, :tomorrow),
   :schedule(2, :today),
   :schedule(3, :ninety),
+  :send_back(4, :current),
 ]
 
 test "the server agrees with a plain list of puzzles" (steps: Steps) with scenarios {
@@ -236,6 +298,10 @@ test "the server agrees with a plain list of puzzles" (steps: Steps) with scenar
     for step in steps {
       desk.take_step(edit clients, step)
       for person in Person.all { desk.expect_lists(person, clients[Int(person)]) }
+    }
+
+    for sent in desk.puzzles {
+      expect notes_on(clients[Int(sent.by)], sent.id) == sent.notes
     }
   })
 }
