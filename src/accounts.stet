@@ -17,8 +17,10 @@ pub fn add_routes(edit router: http.Router<Text>) {
   router.read("GET /editors", list_editors)
   router.write("PUT /editors/:name", appoint)
   router.write("DELETE /editors/:name", dismiss)
-  router.write("PUT /shut-out/:name", shut_out)
   router.write("DELETE /shut-out/:name", let_in)
+
+  // No quota bounds the rejected puzzles that this removes, and 20,000 take about a second.
+  router.with(http.Options { cpu: 60s }, group => group.write("PUT /shut-out/:name", shut_out))
 
   // These hash a password, so they get a longer time limit.
   router.with(members.slow, group => {

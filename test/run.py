@@ -2,6 +2,7 @@
 """Tries the built server on what a simulation can't show: the largest puzzles, years of schedule,
 editors on several cores, a real kill, and memory that's full of junk."""
 import datetime
+import http.client
 import json
 import os
 import random
@@ -131,6 +132,31 @@ def try_a_race(editor):
     return [each for each, status in zip(ids, statuses) if status == 409]
 
 
+def try_shutting_out_many_rejected(editor):
+    """Rejected puzzles are outside the quota. These take more than a request's usual CPU time."""
+    constructor, ring = token_from("/join", "prolific"), puzzle(["CAT", "O#O", "WAY"])
+
+    def send_and_reject(count):
+        # It's several times as fast to keep one connection open.
+        connection = http.client.HTTPConnection(os.environ["URL"].removeprefix("http://"))
+
+        def post(token, path, body, expected):
+            headers = {"Content-Type": "application/json", "Authorization": f"Bearer {token}"}
+            connection.request("POST", path, json.dumps(body), headers)
+            reply = connection.getresponse()
+            assert reply.status == expected, (path, reply.status)
+            return reply.read()
+
+        for _ in range(count):
+            puzzle_id = json.loads(post(constructor, "/puzzles", ring, 201))["id"]
+            post(editor, f"/puzzles/{puzzle_id}/reject", {"note": "No"}, 204)
+
+    with ThreadPoolExecutor(16) as pool:
+        list(pool.map(send_and_reject, [2_000] * 16))
+    call(editor, "PUT", "/shut-out/prolific", expected=204)
+    assert call(editor, "GET", "/puzzles?status=rejected")[1]["puzzles"] == []
+
+
 def fill_memory(constructor):
     """Has strangers send junk until the constructor's small puzzle is refused. Returns their names."""
     junk, strangers = largest_puzzle(), []
@@ -166,6 +192,8 @@ try:
     server = start()
     assert call(chief, "GET", "/long-answers")[1] == {"min_letters": 9}
     assert put_date(chief, losers[0], 50, 409)[1]["clashes"][0]["answer"] == "CRUCIVERBALIST"
+
+    try_shutting_out_many_rejected(chief)
 
     server.terminate()
     assert server.wait(20) == 0
