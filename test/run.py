@@ -97,6 +97,14 @@ def try_largest_puzzles(editor):
     crowded = largest_puzzle()
     puzzle_id = accepted(editor, crowded)
     assert call(editor, "GET", f"/puzzles/{puzzle_id}")[1]["clues"] == crowded["clues"]
+
+    # The largest note, with each character escaped, and a revision as large as the puzzle.
+    note, revision = "\N{JIGSAW PUZZLE PIECE}" * 2_000, largest_puzzle()
+    call(editor, "POST", f"/puzzles/{puzzle_id}/return", {"note": note}, 204)
+    call(editor, "PUT", f"/puzzles/{puzzle_id}", revision, 200)
+    call(editor, "POST", f"/puzzles/{puzzle_id}/accept?version=2", expected=204)
+    shown = call(editor, "GET", f"/puzzles/{puzzle_id}")[1]
+    assert shown["grid"] == revision["grid"] and shown["notes"][0]["text"] == note
     put_date(editor, puzzle_id, 10, 204)
 
     # As many clues as fit, all for the last answer.
@@ -130,6 +138,23 @@ def try_a_race(editor):
         statuses = list(pool.map(lambda at: put_date(editor, ids[at], 10 + at)[0], range(16)))
     assert sorted(statuses) == [204] + [409] * 15, statuses
     return [each for each, status in zip(ids, statuses) if status == 409]
+
+
+def try_revising_while_accepting(editor):
+    ann = token_from("/join", "ann")
+    ring, bat = puzzle(["CAT", "O#O", "WAY"]), puzzle(["BAT", "O#O", "WAY"])
+    for _ in range(30):
+        path = "/puzzles/" + call(ann, "POST", "/puzzles", ring, 201)[1]["id"]
+        with ThreadPoolExecutor(2) as pool:
+            calls = [pool.submit(call, ann, "PUT", path, bat),
+                     pool.submit(call, editor, "POST", path + "/accept?version=1")]
+        replies = [each.result() for each in calls]
+        outcomes = [body["error"] if status == 409 else status for status, body in replies]
+        shown = call(ann, "GET", path)[1]
+        assert [shown["grid"], shown["status"], shown["version"], *outcomes] in [
+            [ring["grid"], "accepted", 1, "already_accepted", 204],
+            [bat["grid"], "submitted", 2, 200, "wrong_version"],
+        ], (shown, replies)
 
 
 def try_shutting_out_many_rejected(editor):
@@ -186,6 +211,7 @@ try:
     try_largest_puzzles(chief)
     try_years_of_schedule(chief, days=5 * 365)
     losers = try_a_race(chief)
+    try_revising_while_accepting(chief)
 
     server.kill()
     server.wait()
