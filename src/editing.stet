@@ -3,7 +3,7 @@ import json { Json }
 import time { Date }
 import server/http { Request, Response, Staff }
 import server/verbs { Verbs }
-import ./state { AnswerSize, Clash, Clashing, NoteText, Version, database }
+import ./state { AnswerSize, Clash, Clashing, NoteText, State, Version, database }
 
 pub fn add_routes(edit router: http.Router<Text>) {
   router.write("POST /puzzles/:id/accept", accept)
@@ -21,6 +21,8 @@ pub fn add_routes(edit router: http.Router<Text>) {
 data Seen is http.Query { version: Version = 1 }
 
 fn accept(caller: Staff<Text>, request: Request, id: Str, seen: Seen) -> Response {
+  claim before State.accept(_, _, asked, version) { asked == id and version == seen.version }
+
   database.write(request, caller, (state, tx) => {
     state.accept(tx, id, seen.version)
     http.empty(204)
@@ -30,6 +32,10 @@ fn accept(caller: Staff<Text>, request: Request, id: Str, seen: Seen) -> Respons
 data NewNote is Json { note: NoteText }
 
 fn reject(caller: Staff<Text>, request: Request, id: Str, seen: Seen, new: NewNote) -> Response {
+  claim before State.reject(_, _, asked, version, text) {
+    asked == id and version == seen.version and text == new.note
+  }
+
   database.write(request, caller, (state, tx) => {
     state.reject(tx, id, seen.version, new.note)
     http.empty(204)
@@ -37,6 +43,10 @@ fn reject(caller: Staff<Text>, request: Request, id: Str, seen: Seen, new: NewNo
 }
 
 fn send_back(caller: Staff<Text>, request: Request, id: Str, seen: Seen, new: NewNote) -> Response {
+  claim before State.send_back(_, _, asked, version, text) {
+    asked == id and version == seen.version and text == new.note
+  }
+
   database.write(request, caller, (state, tx) => {
     state.send_back(tx, id, seen.version, new.note)
     http.empty(204)
