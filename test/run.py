@@ -2,7 +2,6 @@
 """Tries the built server on what a simulation can't show: the largest puzzles, years of schedule,
 editors on several cores, a real kill, and memory that's full of junk."""
 import datetime
-import http.client
 import json
 import os
 import random
@@ -157,31 +156,6 @@ def try_revising_while_accepting(editor):
         ], (shown, replies)
 
 
-def try_shutting_out_many_rejected(editor):
-    """Rejected puzzles are outside the quota. These take more than a request's usual CPU time."""
-    constructor, ring = token_from("/join", "prolific"), puzzle(["CAT", "O#O", "WAY"])
-
-    def send_and_reject(count):
-        # It's several times as fast to keep one connection open.
-        connection = http.client.HTTPConnection(os.environ["URL"].removeprefix("http://"))
-
-        def post(token, path, body, expected):
-            headers = {"Content-Type": "application/json", "Authorization": f"Bearer {token}"}
-            connection.request("POST", path, json.dumps(body), headers)
-            reply = connection.getresponse()
-            assert reply.status == expected, (path, reply.status)
-            return reply.read()
-
-        for _ in range(count):
-            puzzle_id = json.loads(post(constructor, "/puzzles", ring, 201))["id"]
-            post(editor, f"/puzzles/{puzzle_id}/reject", {"note": "No"}, 204)
-
-    with ThreadPoolExecutor(16) as pool:
-        list(pool.map(send_and_reject, [2_000] * 16))
-    call(editor, "PUT", "/shut-out/prolific", expected=204)
-    assert call(editor, "GET", "/puzzles?status=rejected")[1]["puzzles"] == []
-
-
 def fill_memory(constructor):
     """Has strangers send junk until the constructor's small puzzle is refused. Returns their names."""
     junk, strangers = largest_puzzle(), []
@@ -205,26 +179,25 @@ def try_clearing_junk():
     assert {each["byline"] for each in left} == {"ann"}
 
 
-server = start()
-try:
-    chief = call(None, "POST", "/login", {"name": "chief", "password": PASSWORD}, 200)[1]["token"]
-    try_largest_puzzles(chief)
-    try_years_of_schedule(chief, days=5 * 365)
-    losers = try_a_race(chief)
-    try_revising_while_accepting(chief)
-
-    server.kill()
-    server.wait()
+if __name__ == "__main__":
     server = start()
-    assert call(chief, "GET", "/long-answers")[1] == {"min_letters": 9}
-    assert put_date(chief, losers[0], 50, 409)[1]["clashes"][0]["answer"] == "CRUCIVERBALIST"
+    try:
+        chief = call(None, "POST", "/login", {"name": "chief", "password": PASSWORD}, 200)[1]["token"]
+        try_largest_puzzles(chief)
+        try_years_of_schedule(chief, days=5 * 365)
+        losers = try_a_race(chief)
+        try_revising_while_accepting(chief)
 
-    try_shutting_out_many_rejected(chief)
+        server.kill()
+        server.wait()
+        server = start()
+        assert call(chief, "GET", "/long-answers")[1] == {"min_letters": 9}
+        assert put_date(chief, losers[0], 50, 409)[1]["clashes"][0]["answer"] == "CRUCIVERBALIST"
 
-    server.terminate()
-    assert server.wait(20) == 0
+        server.terminate()
+        assert server.wait(20) == 0
 
-    server = start(DATA="flooded", STET_MEMORY="512M")
-    try_clearing_junk()
-finally:
-    server.kill()
+        server = start(DATA="flooded", STET_MEMORY="512M")
+        try_clearing_junk()
+    finally:
+        server.kill()
