@@ -41,6 +41,7 @@
 - A puzzle has run from the start of its date in UTC, by the server's clock, even if that's set back.
 - The two small leaks that README.md names are accepted.
 - A note may be all spaces, though a title or a clue may not. A puzzle may have any number of notes.
+- Giving a date names no version. It's for whichever one is accepted at that moment.
 - A revision that's the same as the puzzle still makes a new version.
 - A note, a `version` or a revision that can't be read gets 400, whatever puzzle it's for. So does a
   `version` of 2^63 or more.

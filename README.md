@@ -1,7 +1,7 @@
 # Crossword Submission Desk
 
-An HTTP service where constructors submit crosswords, and editors accept them and give them dates.
-It checks each grid, and keeps a long answer from running twice within ninety days.
+An HTTP service where constructors submit crosswords, and editors accept, return or reject them, and
+give them dates. It checks each grid, and keeps a long answer from running twice within ninety days.
 
 ## Run it
 
@@ -41,11 +41,14 @@ A grid is a rectangle of up to 50 by 50, written as rows of capitals from A to Z
 | `POST /logout-all` | signed in | Ends all the caller's tokens |
 | `PUT /password` | signed in | Takes `old_password` and `new_password`, ends all the caller's tokens, and returns a new `token` |
 | `POST /puzzles` | signed in | Submits a `title`, `grid` and `clues`, and returns the `id` |
-| `GET /puzzles?status=` | signed in | Lists puzzles. The optional status is `submitted`, `accepted` or `scheduled` |
-| `GET /puzzles/:id` | signed in | Shows one, with its answers |
+| `GET /puzzles?status=` | signed in | Lists puzzles. The optional status is `submitted`, `returned`, `rejected`, `accepted` or `scheduled` |
+| `GET /puzzles/:id` | signed in | Shows one, with its answers and `notes` |
 | `GET /schedule?from=` | signed in | Lists scheduled puzzles by date, from that date or else today |
-| `DELETE /puzzles/:id` | its constructor | Withdraws a puzzle that hasn't been accepted |
-| `POST /puzzles/:id/accept` | editors | Accepts it |
+| `PUT /puzzles/:id` | its constructor | Replaces the `title`, `grid` and `clues`, and returns the new `version` |
+| `DELETE /puzzles/:id` | its constructor | Withdraws a submitted, returned or rejected puzzle, with its notes |
+| `POST /puzzles/:id/accept?version=` | editors | Accepts it |
+| `POST /puzzles/:id/return?version=` | editors | Sends it back to be revised, with a `note` |
+| `POST /puzzles/:id/reject?version=` | editors | Turns it down for good, with a `note` |
 | `PUT`, `DELETE /puzzles/:id/date` | editors | Gives it a `date` or moves it, or takes it off the schedule |
 | `GET`, `PUT /long-answers` | editors | `min_letters`, from which an answer counts as long. It starts at 8 |
 | `PUT`, `DELETE /shut-out/:name` | editors | Shuts a constructor out, or lets them log in again |
@@ -65,13 +68,40 @@ A refusal has an `error` and a `message`. A puzzle that can't be read gets 400, 
 the `puzzle` at fault and lists its `clashes`, each with the `answer` and the other `puzzle`'s id,
 `title` and `date`.
 
+## Returning, rejecting and revising
+
+| A puzzle that's | Accept | Return | Reject | Revise |
+|-|-|-|-|-|
+| submitted or returned | accepted | returned | rejected | submitted |
+| accepted | no change | returned | 409 `already_accepted` | 409 `already_accepted` |
+| scheduled | no change | 409 `scheduled` or `already_run` | 409 `already_accepted` | 409 `already_accepted` |
+
+A rejected puzzle gets 409 `already_rejected` for all four. Returning an accepted puzzle with no date
+gets 409 `shut_out` while its constructor is shut out.
+
+A puzzle's `version` starts at 1, and each revision adds one. Earlier versions aren't kept. An editor
+names the one that they read, as in `?version=2`, or means 1 by leaving it out. If that isn't the
+puzzle's, they get 409 `wrong_version`. A revision has a new submission's checks and limits, and keeps
+the puzzle's id, `submitted_at`, notes and place in lists. Any other 409, or a 403 or 404, comes before
+`wrong_version` and before a revision's 422.
+
+A `note` has 1 to 2,000 characters. A puzzle's `notes` come oldest first, each with its `decision`,
+`version`, `text`, `editor` and `at`.
+
+A constructor with 100 or more puzzles waiting, which means submitted or returned, can't send a new
+one. Returns may take them past 100, and they can still do everything else.
+
+Puzzles that were saved before there were versions open as version 1, with no notes. Back up the data
+before that upgrade, since the earlier program can't read what this one saves.
+
 ## Taking the desk back
 
 **From a stranger.** A list shows each puzzle's sender as its `byline`. `PUT /shut-out/:name` removes
-that constructor's waiting puzzles and ends their tokens, even when memory is full. Their accepted
-and scheduled puzzles stay, and so does their name. Their logins get 403 `shut_out`, and appointing
-them gets 409 `shut_out`. `DELETE /shut-out/:name` lets them log in again, but brings back no token
-or puzzle. To shut out an editor, have the chief dismiss them first.
+that constructor's submitted, returned and rejected puzzles, with their notes, and ends their tokens,
+even when memory is full. Their accepted and scheduled puzzles stay, and so does their name. Their
+logins get 403 `shut_out`, and appointing them gets 409 `shut_out`. `DELETE /shut-out/:name` lets them
+log in again, but brings back no token or puzzle. To shut out an editor, have the chief dismiss them
+first.
 
 To keep strangers out, set `JOIN_CODE`, and give it to those you invite. `POST /join` then needs a
 `Join-Code` header that's exactly the same, or it gets 403 `not_invited`. Logins need no code. Choose
@@ -109,11 +139,14 @@ and runs changes one at a time:
 
 - No change makes a long answer run twice within ninety days. The one exception is that a smaller
   `min_letters` may turn up a repeat between puzzles that have both run already, even today.
-- Only a puzzle that passes the grid checks is saved, and its grid, clues, title and constructor
-  never change.
-- Only editors accept puzzles, set dates and set `min_letters`.
-- An acceptance is never undone, and an accepted puzzle is never removed.
-- A waiting puzzle is removed only by its constructor, or by an editor once its constructor is shut
+- Only a puzzle that passes the grid checks is saved, whether it's new or revised.
+- A puzzle's constructor never changes. Its grid, clues and title change only when that constructor
+  revises it, while it's submitted or returned, and that adds one to its version.
+- Only editors accept, return and reject puzzles, set dates and set `min_letters`.
+- An acceptance ends only when an editor returns a puzzle that has no date, and an accepted puzzle is
+  never removed. A rejection is never undone.
+- Only an editor adds a note, and it's never changed or lost while its puzzle exists.
+- A puzzle is removed only by its constructor, or by an editor once its constructor is shut
   out. The accounts library says who is shut out, which is checked on every such call.
 - A date that has come is never changed. It comes at midnight UTC, by the server's clock, so setting
   that clock back reopens it.
@@ -124,46 +157,55 @@ These are proved of the functions behind the routes:
   letters connect, and each answer has one rightly numbered clue, with none left over. The check that's
   blamed is one that it really fails. The refusal's words, with their square or number, are only
   tested.
-- An editor can accept any puzzle, and take any that hasn't run off the schedule. A constructor can
-  withdraw their own until it's accepted. Each does just that, and leaves the other puzzles alone.
+- Accepting, returning, rejecting and revising succeed exactly when the section on them says, and
+  an editor's three only for the version that was named. Each saves just that decision and note, or
+  that revision, and leaves the other puzzles alone. Which 403, 409 or 422 a refusal gets is only
+  tested.
+- An editor can take any puzzle that hasn't run off the schedule. A constructor can withdraw their
+  own unless it's accepted. Each does just that, and leaves the other puzzles alone.
 - An editor can give any date from today on to an accepted puzzle that hasn't run, unless it clashes.
   A new `min_letters` is refused exactly when a puzzle that hasn't run would have a clash.
 - Either refusal names the puzzle at fault and exactly its real clashes, each with the right answer,
   id, title and date, and its JSON reads back as those. Its `message` is only tested.
-- The three routes that read puzzles give a constructor only their own. Reading or withdrawing
-  someone else's gets the very same refusal as for a puzzle that doesn't exist.
+- The three routes that read puzzles give a constructor only their own, and so only their own notes.
+  Reading, revising or withdrawing someone else's gets the very same refusal as for a puzzle that
+  doesn't exist.
 - Each item of a list is shown as it's saved, and fits the `status` or `from` that was asked for.
   The rows that are chosen for a list include every puzzle that belongs on it. The store then cuts
   those into pages. It's only tested that the pages come in order and lose nothing.
 - Only the chief can use the routes that appoint, dismiss and list editors. The first gives no role
   but an editor's, and the second gives only a lower one.
-- A shut-out that succeeds removes all of that member's waiting puzzles, and touches no other puzzle.
-  Only an editor can make one, and only of a constructor.
+- A shut-out that succeeds removes all of that member's submitted, returned and rejected puzzles, and
+  touches no other puzzle. Only an editor can make one, and only of a constructor.
 - A `Join-Code` is accepted exactly when it's the code or none is set, and nobody is signed up until
   it has been. Reading the setting and the header is only tested.
 
-The quota of waiting puzzles is checked at run time, on every change. It can still refuse a sound
+The quota of waiting puzzles is checked at run time, on every new puzzle. It can still refuse a sound
 puzzle, as a full disk or full memory can refuse any change. It's also checked on every change to a
-puzzle that its constructor, if shut out, has none left waiting.
+puzzle that its constructor, if shut out, has only accepted ones.
 
 Only tested:
 
-- Reading requests and writing the other replies, with the limits on a title, a clue and a body.
-- That the routes which accept, withdraw, schedule and set `min_letters` pass on what was asked and
-  send back the outcome, and that the schedule starts today if there's no `from`. src/model.tests
-  compares those, and every page of every list, with a plain list of puzzles.
-- Signing in, changing a password, replacing a chief, when a token ends, and who is on the list of
-  editors. So is that appointing, dismissing, shutting out and letting in find their member and take
-  effect. src/members_model.tests compares those, and every token ever given out, with a plain list
-  of members.
+- Reading requests and writing the other replies, with the limits on a title, a clue, a note and a
+  body, and that a `version` that's left out means 1.
+- That the routes which withdraw, schedule and set `min_letters` pass on what was asked, that each
+  route which changes a puzzle sends back the outcome, and that the schedule starts today if there's
+  no `from`. src/model.tests compares those, and every page of every list, with a plain list of
+  puzzles.
+- Signing in, logging out everywhere, changing a password, replacing a chief, when a token ends, and
+  who is on the list of editors. So is that appointing, dismissing, shutting out and letting in find
+  their member and take effect. src/members_model.tests compares those, and every token ever given
+  out, with a plain list of members.
 - That no reply to another constructor, down to a list's `next`, depends on someone's waiting or
-  scheduled puzzle. Two small leaks are known. Someone who already has a hidden puzzle's id can
-  tell that it still exists, since its 404 is slightly slower. And a new id shows how many others
-  were made in the same millisecond.
-- Editors acting at once, puzzles sent during a shut-out, a login during a change of password,
-  crashes and full disks.
+  scheduled puzzle, or on a return or a rejection and its note. Two small leaks are known. Someone
+  who already has a hidden puzzle's id can tell that it still exists, since its 404 is slightly
+  slower. And a new id shows how many others were made in the same millisecond.
+- Editors acting at once, a revision during an accept, puzzles sent or returned during a shut-out, a
+  login during a change of password, crashes and full disks.
+- Upgrading a puzzle that the earlier program saved.
 - On the built server, the largest puzzles, five years of schedule, and clearing full memory of junk.
+  slow/many_rejected.py, which is run by hand, shuts out someone with 32,000 rejected puzzles.
 
 To read the code, start at src/puzzle.stet for the grid checks, src/clashes.stet for the ninety-day
-rule, src/lists.stet for the lists, src/accounts.stet for members, and src/state.stet for the data
-and the rules that every change follows.
+rule, src/decisions.stet for an editor's answers, src/lists.stet for the lists, src/accounts.stet for
+members, and src/state.stet for the data and the rules that every change follows.
