@@ -1,11 +1,10 @@
 # Notes
 
 ## Open questions about the spec
-- **May an editor accept a returned puzzle that hasn't been revised?** Nothing says that it's
-  refused, so today they may, and its notes stay. That's also how to undo a mistaken return.
-- **Should the quota's 409 come before a new submission's 422?** A revision's 409s come before its
-  grid's 422. That's taken to be about revising alone, so a new puzzle with a bad grid still gets 422
-  from a constructor who is at the quota.
+- **Should a swap be refused when it would break rule 1 or rule 6?** The request for swaps lists four
+  refusals, and neither of these. Those rules must always hold, so after the four, a swap gets 409
+  `already_run` if it would change the date of a puzzle that has run, and then 409 `clash` if it would
+  make a long answer run twice within ninety days.
 
 ## Rules that must always hold
 1. A long answer never runs twice within ninety days, whichever puzzle was scheduled first, and
@@ -16,8 +15,8 @@
    numbering is correct.
 4. No other constructor can see my submission. Nobody else can alter what I sent, and I can only
    while it's submitted or returned.
-5. Only editors accept, return and reject puzzles, give them dates and say how many letters count
-   as long.
+5. Only editors accept, return and reject puzzles, give them dates, swap those and say how many
+   letters count as long.
 6. A puzzle that has run keeps its date, so its answers go on counting against later ones.
 7. An acceptance ends only when an editor returns a puzzle that has no date, and nobody can remove
    an accepted puzzle. A rejection is never undone.
@@ -31,6 +30,10 @@
     sent it, even if they revise at that moment.
 13. Only an editor adds a note. While its puzzle exists it's never changed or lost, and no other
     constructor can see it.
+14. A swap happens whole or not at all. No reply shows half of one, even after a crash, and one
+    that's refused changes nothing.
+15. A swap changes nothing but those two puzzles' dates, and so whether they show as scheduled or
+    accepted.
 
 ## Other rules
 - Day ninety counts, so two runs of a long answer have to be at least 91 days apart.
@@ -41,6 +44,7 @@
 - A puzzle has run from the start of its date in UTC, by the server's clock, even if that's set back.
 - The two small leaks that README.md names are accepted.
 - A note may be all spaces, though a title or a clue may not. A puzzle may have any number of notes.
+- An editor may accept a returned puzzle that hasn't been revised, and its notes stay.
 - Giving a date names no version. It's for whichever one is accepted at that moment.
 - A revision that's the same as the puzzle still makes a new version.
 - A note, a `version` or a revision that can't be read gets 400, whatever puzzle it's for. So does a
@@ -49,15 +53,19 @@
 - A puzzle can be given today's date, which is then final, but not an earlier one.
 - Giving a puzzle the date that it already has, or accepting its version again, succeeds and changes
   nothing. Naming another version of an accepted puzzle gets 409 `wrong_version`.
+- Swapping two puzzles that have the same date succeeds and changes nothing, even if they've run.
+- A swap's clashes are those of the schedule as it would be afterward. If both puzzles would have
+  some, the refusal is about the one in the path.
 - Only whole answers clash, in either direction. EIGHTEEN doesn't clash with EIGHTEENTH.
 - `min_letters` is at least 2. If a new value would make several puzzles clash, the refusal is about
   one of them.
 - A puzzle needs at least one answer. Its clues may come in any order. A letter needn't be crossed.
 - A title has up to 200 characters, a clue up to 500, and a whole submission up to 256 KiB.
 - A constructor with 100 or more puzzles waiting, which means submitted or returned, gets 409 for a
-  new one. The quota refuses nothing else.
+  new one, though a bad grid's 422 comes first. The quota refuses nothing else.
 - Someone else's puzzle gets 404 from a constructor, as if it didn't exist.
-- A puzzle that's moved while someone pages through the schedule may be on two pages, or on none.
+- Each page of a list is read at its own moment. So a puzzle that's moved or swapped while someone
+  pages through the schedule may be on two pages, or on none.
 - Editors may submit puzzles too, and accept their own.
 - A token lasts 30 days. A member has up to 20, and one more login ends the least recently used.
 - Names that differ only in case are the same name. The chief can't be dismissed.
