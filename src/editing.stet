@@ -1,4 +1,5 @@
 // The routes that only editors may use.
+import error
 import json { Json }
 import time { Date }
 import server/http { Request, Response, Staff }
@@ -11,6 +12,7 @@ pub fn add_routes(edit router: http.Router<Text>) {
   router.write("POST /puzzles/:id/return", send_back)
   router.write("PUT /puzzles/:id/date", schedule)
   router.write("DELETE /puzzles/:id/date", unschedule)
+  router.write("POST /puzzles/:id/swap", swap_dates)
   router.read("GET /long-answers", show_long_answers)
 
   // This checks every upcoming puzzle again, which takes about 20 ms for each year of them.
@@ -66,6 +68,20 @@ fn unschedule(caller: Staff<Text>, request: Request, id: Str) -> Response {
 fn set_date(caller: Staff<Text>, request: Request, id: Str, date: Date?) -> Response {
   database.write(request, caller, (state, tx) => {
     state.set_date(tx, id, date) catch Clashing(found) { return refusal(found) }
+    http.empty(204)
+  })
+}
+
+data Swap { other_id: Text }
+Swap is Json { other_id as "with" }
+
+fn swap_dates(caller: Staff<Text>, request: Request, id: Str, asked: Swap) -> Response {
+  if asked.other_id == id {
+    fail error.bad_request("a puzzle can't be swapped with itself")
+  }
+
+  database.write(request, caller, (state, tx) => {
+    state.swap_dates(tx, id, asked.other_id) catch Clashing(found) { return refusal(found) }
     http.empty(204)
   })
 }

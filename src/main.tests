@@ -6,8 +6,8 @@ import server/two_worlds
 import ./puzzle { Puzzle }
 import ./samples
 import ./scenes {
-  logged_in, post_note, put_date, put_password, put_puzzle, sign_up, submit_grid, submit_ring,
-  with_server,
+  logged_in, post_note, post_swap, put_date, put_password, put_puzzle, sign_up, submit_grid,
+  submit_ring, with_server,
 }
 
 // The next three tests find each route by themselves. If one of them can't make a request work,
@@ -28,12 +28,15 @@ fn set_up_customer(name: Str) -> Customer {
   id = submit_ring(constructor, "Accepted, by {name}").text_at("id")
   expect chief.post("/puzzles/{id}/accept", "").status() == 204
   expect put_date(chief, id, "2027-06-01").status() == 204
+  reserve = submit_ring(constructor, "In reserve, by {name}").text_at("id")
+  expect chief.post("/puzzles/{reserve}/accept", "").status() == 204
+  expect post_swap(chief, id, reserve).status() == 204
   Customer {
     people: [constructor],
     staff: [chief],
     staff_only: [
       "/editors/*", "/puzzles/:id/accept", "/puzzles/:id/reject", "/puzzles/:id/return",
-      "/puzzles/:id/date", "/long-answers", "/shut-out/*",
+      "/puzzles/:id/date", "/puzzles/:id/swap", "/long-answers", "/shut-out/*",
     ],
     leavers: [(spare, spare.new_request("POST", "/logout", ""))],
   }

@@ -108,6 +108,10 @@ pub fn put_date(client: TestClient, id: Str, date: Str) -> Reply {
   client.put("/puzzles/{id}/date", json.object().put("date", date).finish())
 }
 
+pub fn post_swap(client: TestClient, id: Str, other_id: Str) -> Reply {
+  client.post("/puzzles/{id}/swap", json.object().put("with", other_id).finish())
+}
+
 // Sets the server's clock to a time such as "2027-03-01T23:59:59Z".
 pub fn set_clock(wanted: Str) {
   moment = time.parse(wanted) else panic("that isn't a time")

@@ -23,6 +23,12 @@ fn Submission.refuse_if_run(self, by_date: Date) {
   }
 }
 
+fn Submission.refuse_unless_accepted(self) {
+  if @stage is not :accepted {
+    fail error.conflict("the puzzle hasn't been accepted", code: "not_accepted")
+  }
+}
+
 // Gives an accepted puzzle a date or moves it to another, or with none takes it off the schedule.
 pub fn State.set_date(edit self, tx: Tx, id: Text, date: Date?) {
   claim if succeeds { @submissions.row(id) is some(saved) and saved.date == date }
@@ -54,21 +60,43 @@ pub fn State.set_date(edit self, tx: Tx, id: Text, date: Date?) {
   permit_editor(tx)
   current = error.found(@submissions.get(id))
   if current.date == date { return }
-  if current.stage is not :accepted {
-    fail error.conflict("the puzzle hasn't been accepted", code: "not_accepted")
-  }
-
+  current.refuse_unless_accepted()
   current.refuse_if_run(today(tx))
-  if date is some(wanted) {
-    if wanted < today(tx) {
-      fail error.conflict("that date has passed", code: "date_passed")
-    }
-
-    clashes = @clashes(id, current.puzzle, wanted)
-    if not clashes.is_empty() { fail Clashing { puzzle: id, clashes } }
+  if date is some(wanted) and wanted < today(tx) {
+    fail error.conflict("that date has passed", code: "date_passed")
   }
 
+  @refuse_if_clashing(id, current.puzzle, date)
   @submissions.put(id, Submission { ..current, date })
+}
+
+// Has two accepted puzzles trade dates. If one has none, the other comes off the schedule.
+pub fn State.swap_dates(edit self, tx: Tx, id: Text, other_id: Text) {
+  permit_editor(tx)
+  one = error.found(@submissions.get(id))
+  other = error.found(@submissions.get(other_id))
+  one.refuse_unless_accepted()
+  other.refuse_unless_accepted()
+  if one.date is none and other.date is none {
+    fail error.conflict("neither puzzle has a date", code: "not_scheduled")
+  }
+
+  if one.date == other.date { return }
+  one.refuse_if_run(today(tx))
+  other.refuse_if_run(today(tx))
+
+  // Both move before either is checked, so that neither clashes with a date that's being given up.
+  var swapped = copy self
+  swapped.submissions.put(id, Submission { ..one, date: other.date })
+  swapped.submissions.put(other_id, Submission { ..other, date: one.date })
+  swapped.refuse_if_clashing(id, one.puzzle, other.date)
+  swapped.refuse_if_clashing(other_id, other.puzzle, one.date)
+  self = swapped
+}
+
+fn State.refuse_if_clashing(self, id: Text, puzzle: Puzzle, date: Date?) {
+  clashes = @clashes(id, puzzle, date else return)
+  if not clashes.is_empty() { fail Clashing { puzzle: id, clashes } }
 }
 
 // It's refused just when a puzzle that hasn't run yet would then have a clash.
