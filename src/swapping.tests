@@ -1,8 +1,9 @@
 // Swapping two puzzles' dates.
+import tasks
 import server/scenarios { TestClient, anonymous, kill, start }
 import ./scenes {
-  accepted, new_editor, notes_on, outcome, post_note, post_swap, put_date, set_clock, sign_up,
-  standing, submit_ring, with_server,
+  accepted, logged_in, new_editor, notes_on, outcome, post_note, post_swap, put_date, set_clock,
+  sign_up, standing, submit_ring, with_server,
 }
 
 // A and C are Ann's, and B and D are Bob's. All four are accepted, and A and B have `first_dates`.
@@ -217,5 +218,53 @@ test "a puzzle doesn't clash with the one whose place it takes" with scenarios {
 
     expect schedule_of(eve) == "First 2027-04-01, Third 2027-07-01"
     expect put_date(eve, second, "2027-09-29").text_at("clashes.0.title") == "Third"
+  })
+}
+
+// ## Editors at once, and failures
+
+test "nobody sees half of a swap, even when two share a puzzle" with scenarios {
+  with_server(() => {
+    Desk { eve, a, b, c, .. } = set_up_desk()
+    chief = logged_in("chief")
+    expect put_date(eve, c, "2040-01-07").status() == 204
+    results = simulate(only: [], () => tasks.map_index(3, i => match i {
+      0 => outcome(post_swap(eve, a, b))
+      1 => outcome(post_swap(chief, b, c))
+      else => schedule_of(eve)
+    }))
+
+    expect results[0] == "204" and results[1] == "204"
+    expect ["ABC", "BAC", "ACB", "CAB", "BCA"].map(on_three_dates).has(results[2])
+    expect ["CAB", "BCA"].map(on_three_dates).has(schedule_of(eve))
+  })
+}
+
+fn on_three_dates(titles: Str) -> Text {
+  "{titles[..1]} 2040-01-03, {titles[1..2]} 2040-01-05, {titles[2..]} 2040-01-07"
+}
+
+test "a swap and a date that it rules out can't both get in at once" with scenarios {
+  with_server(() => {
+    Desk { eve, a, .. } = set_up_desk()
+    chief = logged_in("chief")
+    (first, second) = (accepted(eve, "First", ["EIGHTEEN"]), accepted(eve, "Second", ["EIGHTEEN"]))
+    outcomes = simulate(only: [], () => tasks.map_index(2, i => {
+      outcome(if i == 0 { post_swap(eve, a, first) } else { put_date(chief, second, "2040-01-04") })
+    }))
+
+    expect outcomes.sorted() == ["204", "409 clash"]
+  })
+}
+
+test "whatever fails, a swap is saved whole or not at all, and a retry makes it once"
+    with scenarios {
+  with_server(() => {
+    Desk { eve, a, b, .. } = set_up_desk()
+    retrying = eve.with_header("idempotency-key", "key")
+    reply = simulate(() => post_swap(retrying, a, b))
+    saved = schedule_of(eve)
+    expect saved == traded_dates or (saved == first_dates and reply.end is not :status(204))
+    expect post_swap(retrying, a, b).status() == 204 and schedule_of(eve) == traded_dates
   })
 }

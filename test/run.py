@@ -83,6 +83,10 @@ def put_date(editor, puzzle_id, days_ahead, expected=None):
     return call(editor, "PUT", f"/puzzles/{puzzle_id}/date", {"date": str(date)}, expected)
 
 
+def swap(editor, puzzle_id, other_id, expected):
+    return call(editor, "POST", f"/puzzles/{puzzle_id}/swap", {"with": other_id}, expected)
+
+
 def largest_puzzle():
     """About a thousand answers, with clues that fill the body."""
     crowded = puzzle(random_grid(50, lambda row, column: (row + 2 * column) % 5 == 1))
@@ -116,6 +120,12 @@ def try_largest_puzzles(editor):
     open_grid = puzzle(random_grid(50, lambda row, column: False))
     put_date(editor, accepted(editor, open_grid), 10, 204)
     assert len(put_date(editor, accepted(editor, open_grid), 100, 409)[1]["clashes"]) == 100
+    assert len(swap(editor, puzzle_id, accepted(editor, open_grid), 409)[1]["clashes"]) == 100
+
+    # Two of the largest trade dates.
+    other_id = accepted(editor, largest_puzzle())
+    put_date(editor, other_id, 11, 204)
+    swap(editor, puzzle_id, other_id, 204)
 
 
 def try_years_of_schedule(editor, days):
@@ -156,6 +166,28 @@ def try_revising_while_accepting(editor):
         ], (shown, replies)
 
 
+def try_swapping_at_once(chief):
+    eve = token_from("/join", "eve")
+    call(chief, "PUT", "/editors/eve", expected=204)
+    dates = ["2140-01-03", "2140-01-05", "2140-01-07"]  # after the years of schedule
+    a, b, c = ids = [accepted(eve, puzzle(["CAT", "O#O", "WAY"])) for _ in dates]
+    for puzzle_id, date in zip(ids, dates):
+        call(eve, "PUT", f"/puzzles/{puzzle_id}/date", {"date": date}, 204)
+
+    def expect_one_on_each_date():
+        shown = call(eve, "GET", f"/schedule?from={dates[0]}", expected=200)[1]["puzzles"]
+        assert [each["date"] for each in shown] == dates, shown
+        assert {each["id"] for each in shown} == set(ids), shown
+
+    for _ in range(30):
+        with ThreadPoolExecutor(6) as pool:
+            calls = [pool.submit(swap, eve, a, b, 204), pool.submit(swap, chief, b, c, 204)]
+            calls += [pool.submit(expect_one_on_each_date) for _ in range(8)]
+        for each in calls:
+            each.result()
+        expect_one_on_each_date()
+
+
 def fill_memory(constructor):
     """Has strangers send junk until the constructor's small puzzle is refused. Returns their names."""
     junk, strangers = largest_puzzle(), []
@@ -187,6 +219,7 @@ if __name__ == "__main__":
         try_years_of_schedule(chief, days=5 * 365)
         losers = try_a_race(chief)
         try_revising_while_accepting(chief)
+        try_swapping_at_once(chief)
 
         server.kill()
         server.wait()
