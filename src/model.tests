@@ -7,7 +7,7 @@ import server/scenarios { Reply, TestClient, day, move_clock, power_loss, start 
 import ./puzzle { Puzzle }
 import ./samples
 import ./scenes {
-  logged_in, new_editor, notes_on, post_note, put_date, put_puzzle, sign_up, submit_grid,
+  logged_in, new_editor, notes_on, post_note, post_swap, put_date, put_puzzle, sign_up, submit_grid,
   with_server,
 }
 
@@ -50,6 +50,7 @@ type Step =
   | reject(Pick, Named)
   | schedule(Pick, When)
   | unschedule(Pick)
+  | swap(Pick, Pick)
   | set_long(Letters)
   | next_day
   | next_season
@@ -132,6 +133,43 @@ fn Desk.set_day(edit self, at: Int, wanted: Int?, reply: Reply) {
   if expected == "" { @puzzles[at].day = wanted }
   if expected == "clash" {
     expect reply.text_at("puzzle") == sent.id and clashes_in(reply) == clashes
+  }
+}
+
+fn Desk.swap_days(edit self, at: Int, other_at: Int, reply: Reply) {
+  if at == other_at {
+    expect reply.status() == 400
+    return
+  }
+
+  pair = [copy @puzzles[at], copy @puzzles[other_at]]
+  var proposed = copy self
+  proposed.puzzles[at].day = pair[1].day
+  proposed.puzzles[other_at].day = pair[0].day
+  faults = [at, other_at].filter_map(i => {
+    sent = proposed.puzzles[i]
+    clashes = proposed.clashes(sent, try sent.day)
+    if clashes.is_empty() { none } else { (sent.id, clashes) }
+  })
+
+  expected = if pair.any(sent => sent.stage != "accepted") {
+    "not_accepted"
+  } else if pair.all(sent => sent.day is none) {
+    "not_scheduled"
+  } else if pair[0].day == pair[1].day {
+    ""
+  } else if pair.any(sent => sent.day is some(on) and on <= @today) {
+    "already_run"
+  } else if not faults.is_empty() {
+    "clash"
+  } else {
+    ""
+  }
+
+  expect error_in(reply) == expected
+  if expected == "" { self = proposed }
+  if expected == "clash" {
+    expect (reply.text_at("puzzle"), clashes_in(reply)) == faults[0]
   }
 }
 
@@ -219,6 +257,10 @@ fn Desk.take_step(edit self, edit clients: List<TestClient>, step: Step) {
       at = pick % @puzzles.size
       @set_day(at, none, eve.delete("/puzzles/{@puzzles[at].id}/date"))
     }
+    :swap(pick, other_pick) => {
+      (at, other_at) = (pick % @puzzles.size, other_pick % @puzzles.size)
+      @swap_days(at, other_at, post_swap(eve, @puzzles[at].id, @puzzles[other_at].id))
+    }
     :set_long(letters) => {
       @set_long(
         letters,
@@ -289,8 +331,7 @@ const opening: List<Step> = [
   :send_back(4, :current),
 ]
 
-test "the server agrees with a plain list of puzzles" (steps: Steps) with scenarios {
-  set_time_limit(2m)
+fn expect_agreement(steps: [Step]) {
   with_server(() => {
     var clients: List<TestClient> = [sign_up("ann"), sign_up("bo"), new_editor("eve")]
     var desk = Desk {}
@@ -304,4 +345,19 @@ test "the server agrees with a plain list of puzzles" (steps: Steps) with scenar
       expect notes_on(clients[Int(sent.by)], sent.id) == sent.notes
     }
   })
+}
+
+test "the server agrees with a plain list of puzzles" (steps: Steps) with scenarios {
+  set_time_limit(2m)
+  expect_agreement(steps)
+}
+
+// Generated steps seldom reach a swap that clashes.
+test "they agree on every swap once five letters count as long" with scenarios {
+  expect_agreement([
+    :schedule(3, :far),
+    :set_long(5),
+    :accept(4, :current),
+    :swap(each(0..5), each(0..5)),
+  ])
 }
