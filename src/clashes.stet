@@ -76,6 +76,37 @@ spec fn State.is_upcoming_refusal(self, refusal: Clashing, last_run: Date) -> Bo
     and @are_all_clashes(refusal.clashes, refusal.puzzle, row.puzzle, date)
 }
 
+// Whether the refusal is about `id`, and lists the clashes that it would have once it had traded
+// dates with `partner_id`.
+spec fn State.is_swap_refusal(self, refusal: Clashing, id: Text, partner_id: Text) -> Bool {
+  row = @submissions.row(id) else return false
+  partner = @submissions.row(partner_id) else return false
+  date = partner.date else return false
+  are_described = every clash in refusal.clashes {
+    if clash.puzzle == id {
+      clash.title == row.puzzle.title and clash.date == date
+    } else if clash.puzzle == partner_id {
+      clash.title == partner.puzzle.title and row.date == clash.date
+    } else {
+      @is_as_saved(clash)
+    }
+  }
+
+  are_all_named = every answer: Text {
+    every other_id: Text {
+      is_named(refusal.clashes, answer, other_id)
+        == if other_id == partner_id {
+          // The two stay as far apart as they were.
+          row.date is some(own) and @would_clash(id, row.puzzle.grid, own, answer, partner_id)
+        } else {
+          @would_clash(id, row.puzzle.grid, date, answer, other_id)
+        }
+    }
+  }
+
+  refusal.puzzle == id and not refusal.clashes.is_empty() and are_described and are_all_named
+}
+
 // Returns every clash that the puzzle would have on that date. Its present date, if it has one,
 // doesn't count against it.
 fn State.clashes(self, id: Text, puzzle: Puzzle, date: Date) -> List<Clash> {

@@ -76,6 +76,8 @@ data Swap { other_id: Text }
 Swap is Json { other_id as "with" }
 
 fn swap_dates(caller: Staff<Text>, request: Request, id: Str, asked: Swap) -> Response {
+  claim before State.swap_dates(_, _, one, other) { one == id and other == asked.other_id }
+
   if asked.other_id == id {
     fail error.bad_request("a puzzle can't be swapped with itself")
   }

@@ -72,6 +72,38 @@ pub fn State.set_date(edit self, tx: Tx, id: Text, date: Date?) {
 
 // Has two accepted puzzles trade dates. If one has none, the other comes off the schedule.
 pub fn State.swap_dates(edit self, tx: Tx, id: Text, other_id: Text) {
+  claim if fails { identical(self, old self) }
+  claim if succeeds {
+    (old @submissions).row(id) is some(row)
+      and (old @submissions).row(other_id) is some(other_row)
+      and @submissions.row(id) == Submission { ..row, date: other_row.date }
+      and @submissions.row(other_id) == Submission { ..other_row, date: row.date }
+  }
+
+  claim @long_answer_size == old @long_answer_size
+  claim every third: Text {
+    if third != id and third != other_id {
+      @submissions.row(third) == (old @submissions).row(third)
+    }
+  }
+
+  claim adds_no_repeat(old self, self, today(tx))
+
+  // An editor can make any swap that's open to them, unless it clashes. Then the refusal names each
+  // clash of one of the two puzzles, and nothing else.
+  spec is_open = tx.role >= editor_role and (old self).can_trade(id, other_id, today(tx))
+  spec is_same_date = (old @submissions).row(id)?.date == (old @submissions).row(other_id)?.date
+  claim if not is_open {
+    fails
+  } else if is_same_date {
+    succeeds
+  } else {
+    succeeds
+      or (fails Clashing(refusal)
+        and ((old self).is_swap_refusal(refusal, id, other_id)
+          or (old self).is_swap_refusal(refusal, other_id, id)))
+  }
+
   permit_editor(tx)
   one = error.found(@submissions.get(id))
   other = error.found(@submissions.get(other_id))
@@ -92,6 +124,16 @@ pub fn State.swap_dates(edit self, tx: Tx, id: Text, other_id: Text) {
   swapped.refuse_if_clashing(id, one.puzzle, other.date)
   swapped.refuse_if_clashing(other_id, other.puzzle, one.date)
   self = swapped
+}
+
+// Whether nothing but a clash could stand in the way of a swap.
+spec fn State.can_trade(self, id: Text, other_id: Text, last_run: Date) -> Bool {
+  one = @submissions.row(id) else return false
+  other = @submissions.row(other_id) else return false
+  one.stage is :accepted
+    and other.stage is :accepted
+    and (one.date is not none or other.date is not none)
+    and (one.date == other.date or not (one.has_run(last_run) or other.has_run(last_run)))
 }
 
 fn State.refuse_if_clashing(self, id: Text, puzzle: Puzzle, date: Date?) {
