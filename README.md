@@ -50,6 +50,7 @@ A grid is a rectangle of up to 50 by 50, written as rows of capitals from A to Z
 | `POST /puzzles/:id/return?version=` | editors | Sends it back to be revised, with a `note` |
 | `POST /puzzles/:id/reject?version=` | editors | Turns it down for good, with a `note` |
 | `PUT`, `DELETE /puzzles/:id/date` | editors | Gives it a `date` or moves it, or takes it off the schedule |
+| `POST /puzzles/:id/swap` | editors | Has it trade dates with the puzzle whose id is `with` |
 | `GET`, `PUT /long-answers` | editors | `min_letters`, from which an answer counts as long. It starts at 8 |
 | `PUT`, `DELETE /shut-out/:name` | editors | Shuts a constructor out, or lets them log in again |
 | `GET /editors` | the chief | Returns every editor's name in `editors`, the chief's too |
@@ -67,6 +68,27 @@ A refusal has an `error` and a `message`. A puzzle that can't be read gets 400, 
 `date_passed`, `already_run` or `clash`. That last one, which a new `min_letters` can get too, names
 the `puzzle` at fault and lists its `clashes`, each with the `answer` and the other `puzzle`'s id,
 `title` and `date`.
+
+## Swapping dates
+
+`POST /puzzles/:id/swap` takes `{"with": "the other puzzle's id"}`, and gives 204. The two trade dates
+in one step, whichever is in the path, and nothing else changes. If one is accepted with no date, it
+takes the other's, and the other comes off the schedule and stays accepted. If they have the same
+date, nothing changes, and it's 204 even if they've run.
+
+A swap that's refused changes nothing. A constructor gets 403, and an editor the first of these:
+
+| Refusal | When |
+|-|-|
+| 400 | `with` is missing, isn't text, or is the id in the path |
+| 404 | Either puzzle doesn't exist |
+| 409 `not_accepted` | Either is submitted, returned or rejected |
+| 409 `not_scheduled` | Neither has a date |
+| 409 `already_run` | Either would lose a date that's today or earlier |
+| 409 `clash` | A long answer would run twice within ninety days, once both had moved |
+
+A swap names no version. Sending it again swaps the two back, unless it's a retry under the same
+`Idempotency-Key`.
 
 ## Returning, rejecting and revising
 
@@ -167,6 +189,10 @@ These are proved of the functions behind the routes:
   A new `min_letters` is refused exactly when a puzzle that hasn't run would have a clash.
 - Either refusal names the puzzle at fault and exactly its real clashes, each with the right answer,
   id, title and date, and its JSON reads back as those. Its `message` is only tested.
+- A swap of two puzzles succeeds exactly when the section on it says. It trades the dates of the two
+  that were named and changes nothing else, and one that's refused changes nothing. A `clash` names
+  one of the two, and exactly the clashes that it would have afterward. Which 400, 403, 404 or 409
+  any other refusal gets is only tested.
 - The three routes that read puzzles give a constructor only their own, and so only their own notes.
   Reading, revising or withdrawing someone else's gets the very same refusal as for a puzzle that
   doesn't exist.
@@ -201,7 +227,8 @@ Only tested:
   who already has a hidden puzzle's id can tell that it still exists, since its 404 is slightly
   slower. And a new id shows how many others were made in the same millisecond.
 - Editors acting at once, a revision during an accept, puzzles sent or returned during a shut-out, a
-  login during a change of password, crashes and full disks.
+  login during a change of password, crashes and full disks. So is that no reply or crash shows half
+  of a swap, and that a retry doesn't swap the two back.
 - Upgrading a puzzle that the earlier program saved.
 - On the built server, the largest puzzles, five years of schedule, and clearing full memory of junk.
   slow/many_rejected.py, which is run by hand, shuts out someone with 32,000 rejected puzzles.
