@@ -159,8 +159,8 @@ log in as the new chief. A thief may have appointed editors, so then go through 
 These are proved of every change that any route makes, taking the store's word for how it keeps rows
 and runs changes one at a time:
 
-- No change makes a long answer run twice within ninety days. The one exception is that a smaller
-  `min_letters` may turn up a repeat between puzzles that have both run already, even today.
+- No change makes a long answer run twice within ninety days. What's long goes by `min_letters` at
+  that moment, so lowering it may turn up a repeat between puzzles that have both run, even today.
 - Only a puzzle that passes the grid checks is saved, whether it's new or revised.
 - A puzzle's constructor never changes. Its grid, clues and title change only when that constructor
   revises it, while it's submitted or returned, and that adds one to its version.
@@ -168,56 +168,63 @@ and runs changes one at a time:
 - An acceptance ends only when an editor returns a puzzle that has no date, and an accepted puzzle is
   never removed. A rejection is never undone.
 - Only an editor adds a note, and it's never changed or lost while its puzzle exists.
-- A puzzle is removed only by its constructor, or by an editor once its constructor is shut
-  out. The accounts library says who is shut out, which is checked on every such call.
+- A puzzle is removed only by its constructor, or by an editor once its constructor is shut out.
 - A date that has come is never changed. It comes at midnight UTC, by the server's clock, so setting
   that clock back reopens it.
 
-These are proved of the functions behind the routes:
+These are proved of the functions behind the routes. Unless a rule says otherwise, a refusal's status,
+`error` and `message` are only tested, and so is which refusal comes first.
 
 - A puzzle passes the grid checks exactly when it looks the same after a half turn, any two of its
   letters connect, and each answer has one rightly numbered clue, with none left over. The check that's
-  blamed is one that it really fails. The refusal's words, with their square or number, are only
-  tested.
-- Accepting, returning, rejecting and revising succeed exactly when the section on them says, and
-  an editor's three only for the version that was named. Each saves just that decision and note, or
-  that revision, and leaves the other puzzles alone. Which 403, 409 or 422 a refusal gets is only
-  tested.
-- An editor can take any puzzle that hasn't run off the schedule. A constructor can withdraw their
-  own unless it's accepted. Each does just that, and leaves the other puzzles alone.
-- An editor can give any date from today on to an accepted puzzle that hasn't run, unless it clashes.
-  A new `min_letters` is refused exactly when a puzzle that hasn't run would have a clash.
-- Either refusal names the puzzle at fault and exactly its real clashes, each with the right answer,
-  id, title and date, and its JSON reads back as those. Its `message` is only tested.
-- A swap of two puzzles succeeds exactly when the section on it says. It trades the dates of the two
-  that were named and changes nothing else, and one that's refused changes nothing. A `clash` names
-  one of the two, and exactly the clashes that it would have afterward. Which 400, 403, 404 or 409
-  any other refusal gets is only tested.
+  blamed is one that it really fails.
+- Accepting, returning, rejecting and revising succeed exactly when the section on them says. An
+  editor's decision succeeds only for the version that they named. Each saves just that decision and
+  note, or that revision, and leaves the other puzzles alone.
+- A constructor can withdraw their own puzzle unless it's accepted, and that removes no other.
+- An editor can give any date from today on to an accepted puzzle that hasn't run, unless it clashes,
+  and can take it off the schedule. It stays accepted, and the other puzzles are left alone. That
+  it gains no note is only tested.
+- A new `min_letters` is refused exactly when a puzzle that hasn't run would have a clash.
+- A swap of two different puzzles succeeds exactly when the section on it says. It trades their dates
+  and changes nothing else, and one that's refused changes nothing. Refusing to swap a puzzle with
+  itself is only tested.
+- When only a clash stands in the way of a date, a swap or a new `min_letters`, the refusal names a
+  puzzle at fault and exactly the clashes that it would have afterward. Each has the right answer, id,
+  title and date, in the JSON too.
 - The three routes that read puzzles give a constructor only their own, and so only their own notes.
   Reading, revising or withdrawing someone else's gets the very same refusal as for a puzzle that
   doesn't exist.
+- `GET /puzzles/:id` shows the saved title, version, grid, clues and notes. The rest, such as its
+  answers, status and date, is only tested.
 - Each item of a list is shown as it's saved, and fits the `status` or `from` that was asked for.
-  The rows that are chosen for a list include every puzzle that belongs on it. The store then cuts
-  those into pages. It's only tested that the pages come in order and lose nothing.
-- Only the chief can use the routes that appoint, dismiss and list editors. The first gives no role
-  but an editor's, and the second gives only a lower one.
-- A shut-out that succeeds removes all of that member's submitted, returned and rejected puzzles, and
-  touches no other puzzle. Only an editor can make one, and only of a constructor.
-- A `Join-Code` is accepted exactly when it's the code or none is set, and nobody is signed up until
-  it has been. Reading the setting and the header is only tested.
+  Before it's cut into pages, a list has every puzzle that belongs on it. It's only tested that the
+  pages come in order and lose nothing.
+- Only the chief can use the routes that appoint, dismiss and list editors. Appointing gives no role
+  but an editor's, and dismissing gives only a lower one.
+- Only an editor can shut someone out, and only a constructor can be shut out. If it succeeds, it
+  removes all their submitted, returned and rejected puzzles, and touches no other puzzle.
+- If a join code is set, nobody can join without it, and the right one always passes that check.
+  Reading `JOIN_CODE` and the `Join-Code` header is only tested.
 
-The quota of waiting puzzles is checked at run time, on every new puzzle. It can still refuse a sound
-puzzle, as a full disk or full memory can refuse any change. It's also checked on every change to a
-puzzle that its constructor, if shut out, has only accepted ones.
+These aren't proved, but are checked on every call, which saves nothing if the check fails:
+
+- A new puzzle doesn't take its constructor past 100 waiting. Counting those is only tested.
+- A shut-out leaves its member marked as shut out.
+- After any change to a shut-out constructor's puzzles, they have only accepted ones.
+
+Where a rule above says that something succeeds, the quota can still refuse a new puzzle, and a
+full disk, full memory or the server's limit on a request's time can refuse any change.
 
 Only tested:
 
-- Reading requests and writing the other replies, with the limits on a title, a clue, a note and a
-  body, and that a `version` that's left out means 1.
-- That the routes which withdraw, schedule and set `min_letters` pass on what was asked, that each
-  route which changes a puzzle sends back the outcome, and that the schedule starts today if there's
-  no `from`. src/model.tests compares those, and every page of every list, with a plain list of
-  puzzles.
+- Reading requests and writing replies, other than a clash's JSON. That includes the limits on a title,
+  a clue, a note and a body, and that a `version` that's left out means 1.
+- That each route which changes a puzzle calls its function just once, does nothing else, and sends
+  back the outcome.
+- That the routes which withdraw, schedule and set `min_letters` pass on what was asked, and that the
+  schedule starts today if there's no `from`. src/model.tests compares the routes that change puzzles,
+  and every page of every list, with a plain list of puzzles.
 - Signing in, logging out everywhere, changing a password, replacing a chief, when a token ends, and
   who is on the list of editors. So is that appointing, dismissing, shutting out and letting in find
   their member and take effect. src/members_model.tests compares those, and every token ever given
@@ -227,8 +234,10 @@ Only tested:
   who already has a hidden puzzle's id can tell that it still exists, since its 404 is slightly
   slower. And a new id shows how many others were made in the same millisecond.
 - Editors acting at once, a revision during an accept, puzzles sent or returned during a shut-out, a
-  login during a change of password, crashes and full disks. So is that no reply or crash shows half
-  of a swap, and that a retry doesn't swap the two back.
+  login during a change of password, crashes and full disks.
+- That no single reply or crash shows half of a swap, and that a retry doesn't swap the two back. But
+  each page is read at its own moment, so a puzzle that's moved or swapped while someone pages through
+  the schedule may be on two pages, or on none.
 - Upgrading a puzzle that the earlier program saved.
 - On the built server, the largest puzzles, five years of schedule, and clearing full memory of junk.
   slow/many_rejected.py, which is run by hand, shuts out someone with 32,000 rejected puzzles.
