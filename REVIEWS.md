@@ -56,3 +56,52 @@ of them.
 - Giving or removing a date also adds a note.
 - `GET /puzzles/:id` shows the wrong status, date and answers.
 - The quota counts rejected puzzles in place of waiting ones.
+
+## 2027-01-06, a second review, at 572f065
+
+**No bug found.** I looked where the review above didn't. Its gaps still stand.
+
+### What I tried, on the built server
+- Every pattern of up to 12 squares, and 3,000 random grids of up to 50 by 50, some with a wrong clue,
+  against a checker of my own. Each verdict matched, and so did the answers and numbers shown.
+- Huge and fractional numbers, repeated and unknown JSON fields, and cursors from another member or
+  list. No cursor showed a constructor someone else's puzzle.
+- Holding back a request's body across a dismissal, a logout, a new password or a shut-out. Every such
+  write was refused. For reads, see 9.
+- Retries under one key of submitting, revising, returning, withdrawing, shutting out and a date that
+  clashed, and two members with the same key. Nothing happened twice.
+- A second server on the same data, data reached by a link, data removed or replaced while in use,
+  writes that fail at a file size limit, and ten SIGTERMs during 5,200 of the largest revisions. No
+  write was acknowledged and not saved. Of 60 flipped bits, 59 stopped the start, and the other
+  changed no puzzle.
+- Odd `CHIEF_` settings and join codes, and time zones where it's already another day.
+- With 512 MB full: dismissing, withdrawing, changing a password and logging out.
+- Up to 80 years of daily puzzles whose short answers recur, 1,600 of the largest on the schedule, and
+  1,000 of the longest notes on one puzzle. A new `min_letters` took 0.9 s with 40 years still to run,
+  and got 422 `over_cpu` with 80, which no real desk would have.
+
+### For the owner to decide
+I saw each of these. The numbers go on from the list above.
+
+9. **A read can outlive its token by up to three seconds.** Eve, an editor, sends the headers of
+   `GET /puzzles/:id` with `Content-Length: 1`. The chief dismisses her and shuts her out, and Ann then
+   revises the puzzle. Eve sends the byte, and gets 200 with the new grid. A stolen token does the same
+   after a logout or a new password, and so do the lists. It worked 2.9 s after the request began, and
+   got 503 from 3.2 s on. I don't count it as a bug, since the request began with a good token, and the
+   time is short. Should rules 4 and 11 in NOTES.md allow for a read that's under way?
+10. **A constructor can erase a rejection.** The chief rejects Ann's puzzle with the note "Plagiarized".
+    She withdraws it and sends the same one again, with 201. Editors then have no rejected puzzle or
+    note to see. README.md allows each step, but also says that a rejection is never undone. Should
+    editors keep a record?
+11. **Names can look the same.** With `ann` and `chief` taken, a stranger can join as either with a
+    Cyrillic first letter (U+0430, U+0441). The false Ann's `byline` looks like the real one's, so an
+    editor who types it into a shut-out would remove the real Ann's waiting puzzles for good. Should
+    such names be refused?
+12. **Not every write can be retried under its key,** though README.md says that a write may be. After
+    a success, a retried `POST /join` gets 409 `taken`, and a retried `PUT /password` gets 401. Someone
+    who lost the first reply may think that it failed, when they only need to log in.
+13. **`/healthz` says `ok` while nothing can be saved.** With the data folder removed or replaced,
+    submissions get 503, and `/healthz` still gets 200. README.md only says that the server is up.
+14. **A start that fails can still replace the chief.** With a new `CHIEF_NAME` and a port that's in
+    use, the server exits with 1. On the next start, with the earlier settings, the old chief is a
+    constructor. The failed start's log does mention the change of role.
