@@ -1,0 +1,113 @@
+// Reading the schedule in pages while it changes.
+import server/scenarios { Reply, TestClient, kill, start }
+import ./scenes {
+  logged_in, new_editor, outcome, post_swap, put_date, set_clock, sign_up, submit_ring, with_server,
+}
+
+// A and C are Ann's, and B and D are Bob's. All four are accepted, and all but D have a date.
+data Desk { ann: TestClient, eve: TestClient, a: Text, b: Text, c: Text, d: Text }
+
+fn set_up_desk() -> Desk {
+  (ann, bob, eve) = (sign_up("ann"), sign_up("bob"), new_editor("eve"))
+  (b, a) = (submit_ring(bob, "B").text_at("id"), submit_ring(ann, "A").text_at("id"))
+  (c, d) = (submit_ring(ann, "C").text_at("id"), submit_ring(bob, "D").text_at("id"))
+  for id in [a, b, c, d] { expect eve.post("/puzzles/{id}/accept", "").status() == 204 }
+  for (id, date) in [(a, "2040-01-03"), (b, "2040-01-05"), (c, "2040-01-07")] {
+    expect put_date(eve, id, date).status() == 204
+  }
+
+  Desk { ann, eve, a, b, c, d }
+}
+
+fn first_page(client: TestClient) -> Reply { client.get("/schedule?limit=1") }
+
+fn page_after(client: TestClient, page: Reply) -> Reply {
+  client.get("/schedule?limit=1&cursor={page.text_at("next")}")
+}
+
+// The title and date on this page, and on each one after it.
+fn read_on(client: TestClient, page: Reply) -> Text {
+  shown = "{page.text_at("puzzles.0.title")} {page.text_at("puzzles.0.date")}"
+  if page.json_at("next") == "null" { return shown }
+  "{shown}, {read_on(client, page_after(client, page))}"
+}
+
+test "a swap between two pages has the reader start again, even after a restart" with scenarios {
+  with_server(() => {
+    Desk { eve, a, b, .. } = set_up_desk()
+    page = first_page(eve)
+    expect page.text_at("puzzles.0.title") == "A"
+    expect post_swap(eve, a, b).status() == 204
+    expect outcome(page_after(eve, page)) == "409 schedule_changed"
+
+    kill()
+    start([])
+    expect outcome(page_after(eve, page)) == "409 schedule_changed"
+    expect read_on(eve, first_page(eve)) == "B 2040-01-03, A 2040-01-05, C 2040-01-07"
+  })
+}
+
+test "so does a date that's given, moved or taken away" with scenarios {
+  change = each("give", "move", "take")
+  with_server(() => {
+    Desk { eve, c, d, .. } = set_up_desk()
+    page = first_page(eve)
+    changed = match change {
+      "give" => put_date(eve, d, "2040-01-02")
+      "move" => put_date(eve, c, "2040-01-08")
+      else => eve.delete("/puzzles/{c}/date")
+    }
+
+    expect changed.status() == 204
+    expect outcome(page_after(eve, page)) == "409 schedule_changed"
+  })
+}
+
+test "a reader carries on past whatever changes no date" with scenarios {
+  with_server(() => {
+    Desk { ann, eve, b, d, .. } = set_up_desk()
+    page = first_page(eve)
+    id = submit_ring(ann, "Ring").text_at("id")
+    expect eve.post("/puzzles/{id}/accept", "").status() == 204
+    expect put_date(eve, b, "2040-01-05").status() == 204
+    expect eve.put("/long-answers", `{"min_letters": 9}`).status() == 204
+    expect outcome(post_swap(eve, d, id)) == "409 not_scheduled"
+    start([])
+    expect read_on(eve, page) == "A 2040-01-03, B 2040-01-05, C 2040-01-07"
+  })
+}
+
+test "a constructor starts again only for a puzzle of their own" with scenarios {
+  with_server(() => {
+    Desk { ann, eve, b, c, d, .. } = set_up_desk()
+    page = first_page(ann)
+    expect post_swap(eve, b, d).status() == 204
+    expect read_on(ann, page) == "A 2040-01-03, C 2040-01-07"
+
+    expect first_page(ann).body == page.body
+    expect post_swap(eve, c, d).status() == 204
+    expect outcome(page_after(ann, page)) == "409 schedule_changed"
+  })
+}
+
+test "midnight between two pages loses none of the day that has ended" with scenarios {
+  with_server(() => {
+    Desk { eve, a, b, .. } = set_up_desk()
+    for id in [a, b] { expect put_date(eve, id, "2027-03-01").status() == 204 }
+    set_clock("2027-03-01T23:59:59Z")
+    page = first_page(eve)
+    set_clock("2027-03-02T00:00:01Z")
+    expect read_on(eve, page) == "B 2027-03-01, A 2027-03-01, C 2040-01-07"
+  })
+}
+
+test "someone who is appointed or dismissed between two pages starts again" with scenarios {
+  with_server(() => {
+    (ann, chief) = (set_up_desk().ann, logged_in("chief"))
+    for method in ["PUT", "DELETE"] {
+      page = first_page(ann)
+      expect chief.call(method, "/editors/ann", "").status() == 204
+      expect outcome(page_after(ann, page)) == "409 stale_cursor"
+    }
+  })
+}
