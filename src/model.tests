@@ -7,8 +7,8 @@ import server/scenarios { Reply, TestClient, day, move_clock, power_loss, start 
 import ./puzzle { Puzzle }
 import ./samples
 import ./scenes {
-  logged_in, new_editor, notes_on, post_note, post_swap, put_date, put_puzzle, sign_up, submit_grid,
-  with_server,
+  logged_in, new_editor, notes_on, outcome, post_note, post_swap, put_date, put_puzzle, sign_up,
+  submit_grid, with_server,
 }
 
 // Eve is the editor.
@@ -281,8 +281,8 @@ fn Desk.take_step(edit self, edit clients: List<TestClient>, step: Step) {
 }
 
 // Reads the list two at a time, and expects just these puzzles, in this order.
-fn expect_list(client: TestClient, path: Str, expected: [Sent]) {
-  var cursor = "", shown = List<Text>()
+fn expect_list(client: TestClient, path: Str, expected: [Sent], first_cursor: Str = "") {
+  var cursor = Text(first_cursor), shown = List<Text>()
   loop {
     page = client.get("{path}limit=2&cursor={cursor}")
     for i in 0..page.int_at("puzzles.size") {
@@ -302,16 +302,38 @@ fn expect_list(client: TestClient, path: Str, expected: [Sent]) {
   })
 }
 
+fn Desk.seen_by(self, person: Person) -> List<Sent> {
+  @puzzles.filter(sent => person is :eve or sent.by == person)
+}
+
+fn Desk.schedule(self, person: Person, first_day: Int) -> List<Sent> {
+  @seen_by(person)
+    .filter(sent => sent.day is some(on) and on >= first_day)
+    .sorted_by(sent => sent.day else 0)
+}
+
 fn Desk.expect_lists(self, person: Person, client: TestClient) {
-  seen = @puzzles.filter(sent => person is :eve or sent.by == person)
+  seen = @seen_by(person)
   expect_list(client, "/puzzles?", seen)
   for status in ["submitted", "returned", "rejected", "accepted", "scheduled"] {
     expect_list(client, "/puzzles?status={status}&", seen.filter(sent => sent.status() == status))
   }
 
-  dated = seen.filter(sent => sent.day is not none).sorted_by(sent => sent.day else 0)
-  expect_list(client, "/schedule?from={date_on(0)}&", dated)
-  expect_list(client, "/schedule?", dated.filter(sent => sent.day is some(on) and on >= @today))
+  expect_list(client, "/schedule?from={date_on(0)}&", @schedule(person, 0))
+  expect_list(client, "/schedule?", @schedule(person, @today))
+}
+
+// Follows a first page of one puzzle, which was read from the `earlier` desk. The reader gets the
+// rest of that schedule, unless a date that they may see has changed.
+fn Desk.expect_rest(self, earlier: Desk, person: Person, client: TestClient, page: Reply) {
+  begun = earlier.schedule(person, earlier.today)
+  if begun.size <= 1 { return }
+  cursor = page.text_at("next")
+  if @schedule(person, earlier.today) == begun {
+    expect_list(client, "/schedule?", begun[1..], cursor)
+  } else {
+    expect outcome(client.get("/schedule?cursor={cursor}")) == "409 schedule_changed"
+  }
 }
 
 // Every run begins with these, so that a few more steps can reach a clash.
@@ -337,8 +359,12 @@ fn expect_agreement(steps: [Step]) {
     var desk = Desk {}
     for step in opening { desk.take_step(edit clients, step) }
     for step in steps {
+      (earlier, pages) = (copy desk, clients.map(client => client.get("/schedule?limit=1")))
       desk.take_step(edit clients, step)
-      for person in Person.all { desk.expect_lists(person, clients[Int(person)]) }
+      for at, person in Person.all {
+        desk.expect_lists(person, clients[at])
+        desk.expect_rest(earlier, person, clients[at], pages[at])
+      }
     }
 
     for sent in desk.puzzles {
