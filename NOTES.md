@@ -1,10 +1,9 @@
 # Notes
 
 ## Open questions about the spec
-- **Should a swap be refused when it would break rule 1 or rule 6?** The request for swaps lists four
-  refusals, and neither of these. Those rules must always hold, so after the four, a swap gets 409
-  `already_run` if it would change the date of a puzzle that has run, and then 409 `clash` if it would
-  make a long answer run twice within ninety days.
+- **What should a `/schedule` cursor get once its reader has been appointed or dismissed?** Carrying on
+  would break rule 16, and only a changed date may bring `schedule_changed`. So it gets 409
+  `stale_cursor`, whether or not a date has changed too.
 
 ## Rules that must always hold
 1. A long answer never runs twice within ninety days, whichever puzzle was scheduled first, and
@@ -34,6 +33,8 @@
     that's refused changes nothing.
 15. A swap changes nothing but those two puzzles' dates, and so whether they show as scheduled or
     accepted.
+16. The pages of a schedule that I read to its end are together the schedule as it stood at one
+    moment.
 
 ## Other rules
 - Day ninety counts, so two runs of a long answer have to be at least 91 days apart.
@@ -64,8 +65,9 @@
 - A constructor with 100 or more puzzles waiting, which means submitted or returned, gets 409 for a
   new one, though a bad grid's 422 comes first. The quota refuses nothing else.
 - Someone else's puzzle gets 404 from a constructor, as if it didn't exist.
-- Each page of a list is read at its own moment. So a puzzle that's moved or swapped while someone
-  pages through the schedule may be on two pages, or on none.
+- Each page of `/puzzles` is read at its own moment.
+- A `/schedule` cursor gets `schedule_changed` even if the changes cancel out, or are all before `from`.
+- A cursor that can't be read gets the first page.
 - Editors may submit puzzles too, and accept their own.
 - A token lasts 30 days. A member has up to 20, and one more login ends the least recently used.
 - Names that differ only in case are the same name. The chief can't be dismissed.

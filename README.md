@@ -69,6 +69,20 @@ A refusal has an `error` and a `message`. A puzzle that can't be read gets 400, 
 the `puzzle` at fault and lists its `clashes`, each with the `answer` and the other `puzzle`'s id,
 `title` and `date`.
 
+## Reading the schedule in pages
+
+The pages of `/schedule` are together the schedule as it stood at the first of them. With no `from`,
+they keep the first page's, even past midnight. A cursor outlasts a restart, but can get one of these,
+and the reader then starts again with none:
+
+| Refusal | When |
+|-|-|
+| 409 `stale_cursor` | The cursor is for a schedule that isn't the caller's, as after they're appointed or dismissed, or is from a version of the desk that didn't check cursors |
+| 409 `schedule_changed` | Since the first page, a puzzle that the caller may see has gained, lost or changed its date |
+
+This takes a new table, so back up the data before upgrading from a version that had no such check.
+That version can't read what this one saves.
+
 ## Swapping dates
 
 `POST /puzzles/:id/swap` takes `{"with": "the other puzzle's id"}`, and gives 204. The two trade dates
@@ -235,9 +249,8 @@ Only tested:
   slower. And a new id shows how many others were made in the same millisecond.
 - Editors acting at once, a revision during an accept, puzzles sent or returned during a shut-out, a
   login during a change of password, crashes and full disks.
-- That no single reply or crash shows half of a swap, and that a retry doesn't swap the two back. But
-  each page is read at its own moment, so a puzzle that's moved or swapped while someone pages through
-  the schedule may be on two pages, or on none.
+- That no single reply or crash shows half of a swap, and that a retry doesn't swap the two back.
+- That the pages of a schedule belong together. src/model.tests follows a cursor across every step.
 - Upgrading a puzzle that the earlier program saved.
 - On the built server, the largest puzzles, five years of schedule, and clearing full memory of junk.
   slow/many_rejected.py, which is run by hand, shuts out someone with 32,000 rejected puzzles.

@@ -104,7 +104,7 @@ pub fn State.list(
 
 // One page of the scheduled puzzles that the viewer may see, in order of date. A constructor's walk
 // has only their own, so the time that it takes doesn't count other people's.
-pub fn State.schedule(
+fn State.schedule(
   self,
   viewer: Viewer,
   first: Date,

@@ -111,3 +111,20 @@ test "someone who is appointed or dismissed between two pages starts again" with
     }
   })
 }
+
+test "a cursor with no edition is refused, and one that can't be read gets the first page"
+    with scenarios {
+  with_server(() => {
+    Desk { ann, eve, .. } = set_up_desk()
+    for client in [ann, eve] {
+      page = first_page(client)
+
+      // The earlier program sent just the last part.
+      earlier = page.text_at("next").cut_last('.').1 else panic("a cursor has several parts")
+      expect outcome(client.get("/schedule?limit=1&cursor={earlier}")) == "409 stale_cursor"
+      for junk in ["", "junk", "a.b.c.d"] {
+        expect client.get("/schedule?limit=1&cursor={junk}").body == page.body
+      }
+    }
+  })
+}

@@ -68,6 +68,7 @@ pub fn State.set_date(edit self, tx: Tx, id: Text, date: Date?) {
 
   @refuse_if_clashing(id, current.puzzle, date)
   @submissions.put(id, Submission { ..current, date })
+  @begin_editions(tx, current.constructor)
 }
 
 // Has two accepted puzzles trade dates. If one has none, the other comes off the schedule.
@@ -124,6 +125,8 @@ pub fn State.swap_dates(edit self, tx: Tx, id: Text, other_id: Text) {
   swapped.refuse_if_clashing(id, one.puzzle, other.date)
   swapped.refuse_if_clashing(other_id, other.puzzle, one.date)
   self = swapped
+  @begin_editions(tx, one.constructor)
+  @begin_editions(tx, other.constructor)
 }
 
 // Whether nothing but a clash could stand in the way of a swap.
@@ -164,7 +167,7 @@ pub fn State.set_long_answer_size(edit self, tx: Tx, size: AnswerSize) {
   }
 
   permit_editor(tx)
-  proposed = State { submissions: copy @submissions, long_answer_size: size }
+  proposed = State { ..copy self, long_answer_size: size }
   if proposed.upcoming_clashes(today(tx)) is some(found) { fail found }
   @long_answer_size = size
 }

@@ -1,5 +1,5 @@
 // The stored data, and the rules that every change to it follows. access.stet says who may see it.
-part access, clashes, decisions, lists, schedule, shut_out
+part access, clashes, decisions, editions, lists, schedule, shut_out
 
 import error
 import json { Json }
@@ -120,6 +120,7 @@ pub type State {
   submissions: store.Table<Text, Submission, store.InMemory, Indexes> = store.Table(),
   // An answer with at least this many letters is long.
   pub readonly long_answer_size: AnswerSize = 8,
+  editions: store.Table<Text, Int> = store.Table(),  // of the schedule, by its audience
 }
 
 pub State is store.Tables
@@ -133,7 +134,7 @@ pub State is saved_state.Stored {
 
   // This runs after every change. If a rule is broken, nothing is saved.
   fn rules(before: State, after: State, edit tx: Tx) {
-    State { submissions, long_answer_size } = after
+    State { submissions, long_answer_size, .. } = after
     is_editor = tx.role >= editor_role
 
     is_as_sent = submissions.all_changes(before.submissions, (_, was, now) => match (was, now) {

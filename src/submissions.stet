@@ -91,9 +91,9 @@ data Period is http.Query { from: Date?, cursor: Text = "", limit: PageSize = 50
 
 fn show_schedule(caller: SignedIn<Text>, request: Request, period: Period) -> Listing {
   claim if succeeds {
-    any State.schedule(_, viewer, from, cursor, limit) returned page {
+    any State.read_schedule(_, viewer, from, _, cursor, limit) returned page {
       viewer == viewer_for(caller)
-        and (period.from is none or period.from == from)
+        and from == period.from
         and cursor == period.cursor
         and limit == period.limit
         and result.puzzles == page.items
@@ -101,9 +101,9 @@ fn show_schedule(caller: SignedIn<Text>, request: Request, period: Period) -> Li
     }
   }
 
-  first = period.from else time.date(Clock.now())
+  today = time.date(Clock.now())
   database.read(request, state => {
-    page = state.schedule(viewer_for(caller), first, period.cursor, period.limit)
+    page = state.read_schedule(viewer_for(caller), period.from, today, period.cursor, period.limit)
     Listing { puzzles: page.items, next: page.next }
   })
 }
