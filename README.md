@@ -185,6 +185,7 @@ and runs changes one at a time:
 - A puzzle is removed only by its constructor, or by an editor once its constructor is shut out.
 - A date that has come is never changed. It comes at midnight UTC, by the server's clock, so setting
   that clock back reopens it.
+- A change of date gives the editors' schedule, and its constructor's, an edition that it has never had.
 
 These are proved of the functions behind the routes. Unless a rule says otherwise, a refusal's status,
 `error` and `message` are only tested, and so is which refusal comes first.
@@ -214,6 +215,9 @@ These are proved of the functions behind the routes. Unless a rule says otherwis
 - Each item of a list is shown as it's saved, and fits the `status` or `from` that was asked for.
   Before it's cut into pages, a list has every puzzle that belongs on it. It's only tested that the
   pages come in order and lose nothing.
+- A `/schedule` cursor that has an edition is followed exactly when that's the present edition of the
+  caller's schedule. It's only tested that `next` carries the right one, and that an edition changes
+  for nothing but a date.
 - Only the chief can use the routes that appoint, dismiss and list editors. Appointing gives no role
   but an editor's, and dismissing gives only a lower one.
 - Only an editor can shut someone out, and only a constructor can be shut out. If it succeeds, it

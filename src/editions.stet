@@ -40,6 +40,25 @@ pub fn State.read_schedule(
   cursor: Str,
   limit: Int,
 ) -> store.Page<Summary> {
+  // A bookmark is followed exactly when it's for this edition of the viewer's schedule.
+  claim if bookmark_in(cursor) is some(held) {
+    succeeds
+      == (held.audience == (if viewer.is_editor { editors_audience } else { viewer.id })
+        and held.edition == (@editions.row(held.audience) else 0))
+  }
+
+  claim if cursor.is_empty() { succeeds }
+  claim if succeeds {
+    any State.schedule(_, by, start, place, size) returned found {
+      by == viewer
+        and start == (from else bookmark_in(cursor)?.first else current_date)
+        and place == (bookmark_in(cursor)?.place else cursor)
+        and size == limit
+        and result.items == found.items
+        and (result.next is none) == (found.next is none)
+    }
+  }
+
   audience = viewer.audience()
   edition = @edition(audience)
   bookmark = bookmark_in(cursor)

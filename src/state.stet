@@ -134,7 +134,7 @@ pub State is saved_state.Stored {
 
   // This runs after every change. If a rule is broken, nothing is saved.
   fn rules(before: State, after: State, edit tx: Tx) {
-    State { submissions, long_answer_size, .. } = after
+    State { submissions, long_answer_size, editions } = after
     is_editor = tx.role >= editor_role
 
     is_as_sent = submissions.all_changes(before.submissions, (_, was, now) => match (was, now) {
@@ -223,6 +223,23 @@ pub State is saved_state.Stored {
     kept_size_clear =
       tx.keeps_rule("a new size leaves no upcoming puzzle with a clash", is_size_clear)
     proved require kept_size_clear
+
+    are_editions_new = submissions.all_changes(before.submissions, (_, was, now) => {
+      sender = was?.constructor else now?.constructor else return true
+      was?.date == now?.date
+        or (after.edition(editors_audience) > before.edition(editors_audience)
+          and after.edition(sender) > before.edition(sender))
+    })
+
+    kept_editions_new = tx.keeps_rule("a change of date begins a new edition", are_editions_new)
+    proved require kept_editions_new
+
+    go_forward = editions.all_changes(
+      before.editions,
+      (_, was, now) => (now else 0) > (was else 0) or now == was,
+    )
+    kept_forward = tx.keeps_rule("an edition never comes back", go_forward)
+    proved require kept_forward
 
     // The library ends a request whose token has ended, even one that's under way.
     are_kept_out = submissions.all_changes(before.submissions, (_, was, now) => {

@@ -32,9 +32,10 @@ fn rejected() -> Submission {
 
 // Returns the rule that stops `user_id` from making this edit, starting from a State in which Ann
 // has sent the puzzles "ring", "rejected", "today" and "tomorrow". Eve is the only editor, and has
-// accepted her own puzzle, "eve's".
+// accepted her own puzzle, "eve's". The change has already begun new editions for both of them.
 fn broken_rule(user_id: Str, make_edit: fn(edit State)) -> Text? {
   var before = State {}
+  before.editions.insert("bo", 5)
   before.submissions.insert("ring", sent_by("ann"))
   before.submissions.insert("rejected", rejected())
   before.submissions.insert("today", dated(0))
@@ -42,6 +43,7 @@ fn broken_rule(user_id: Str, make_edit: fn(edit State)) -> Text? {
   before.submissions.insert("eve's", Submission { ..sent_by("eve"), stage: :accepted })
   role = if user_id == "eve" { editor_role } else { constructor_role }
   var after = copy before, tx = saved_state.fake_tx(user_id, Moment.epoch(), role)
+  for constructor in ["ann", "eve"] { after.begin_editions(tx, constructor) }
   make_edit(edit after)
   saved_state.run_rules(before, after, edit tx)
   tx.broken_rule.map(broken => "{broken}")
@@ -174,6 +176,24 @@ test "a new size leaves no upcoming puzzle with a clash" {
   expect broken_rule("eve", state => { state.long_answer_size = 4 }) is none
   expect broken_rule("eve", state => { state.long_answer_size = 3 })
     == "a new size leaves no upcoming puzzle with a clash"
+}
+
+test "a change of date begins a new edition, for the editors and for its constructor" {
+  for row in [dated(2), Submission { ..dated(1), date: none }] {
+    for audience in [editors_audience, "ann"] {
+      expect broken_rule("eve", state => {
+        state.submissions.put("tomorrow", row)
+        state.editions.remove(audience)
+      }) == "a change of date begins a new edition"
+    }
+  }
+}
+
+test "an edition never comes back" {
+  rule = "an edition never comes back"
+  expect broken_rule("eve", state => state.editions.put("bo", 6)) is none
+  expect broken_rule("eve", state => state.editions.put("bo", 4)) == rule
+  expect broken_rule("eve", state => state.editions.remove("bo")) == rule
 }
 
 // Returns the rule that stops someone of that role from removing these puzzles. Zed is shut out,
