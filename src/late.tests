@@ -1,9 +1,10 @@
 // Requests that finish arriving after their sender has lost a right.
-import server/scenarios { Reply, TestClient, write }
+import server/scenarios { Reply, TestClient, day, fill_in_path, move_clock, served_routes, write }
 import ./puzzle { Puzzle }
 import ./samples
 import ./scenes {
-  accepted, logged_in, new_editor, put_date, put_puzzle, sign_up, submit_ring, with_server,
+  accepted, logged_in, new_editor, put_date, put_password, put_puzzle, sign_up, submit_grid,
+  submit_ring, with_server,
 }
 
 // Sends a request's headers, on the connection `name`, and holds back the body that they promise.
@@ -46,5 +47,73 @@ test "logging out everywhere ends a read that's still arriving" with scenarios {
     begin("read", ann, "GET /puzzles/{submit_ring(ann, "E").text_at("id")}")
     expect other.post("/logout-all", "").status() == 204
     expect finish("read").status() == 401
+  })
+}
+
+type Loss = dismissal | shut_out | logout | logout_all | new_password | expiry
+
+// The chief can use the most routes, so they're the one who loses their token where they can be.
+fn Loss.loser(self) -> Str {
+  if self is :dismissal | :shut_out { "eve" } else { "chief" }
+}
+
+fn Loss.befall(self, client: TestClient) {
+  (chief, password) = (logged_in("chief"), "chief password")
+  if self is :dismissal | :shut_out { expect chief.delete("/editors/eve").status() == 204 }
+  match self {
+    :dismissal => {}
+    :shut_out => expect chief.put("/shut-out/eve", "").status() == 204
+    :logout => expect client.post("/logout", "").status() == 204
+    :logout_all => expect chief.post("/logout-all", "").status() == 204
+    :new_password => expect put_password(chief, password, password).status() == 200
+    :expiry => move_clock(day * 30)
+  }
+}
+
+test "every read gets the reply that it would if it had all been sent with its last byte"
+    with scenarios {
+  loss = each(Loss.all)
+  (body_header, body) =
+    each(("Content-Length: 1", "x"), ("Transfer-Encoding: chunked", "0\r\n\r\n"))
+  with_server(() => {
+    eve = new_editor("eve")
+    id = submit_ring(sign_up("ann"), "Ring").text_at("id")
+    expect eve.post("/puzzles/{id}/accept", "").status() == 204
+    expect put_date(eve, id, "2040-01-03").status() == 204
+
+    client = logged_in(loss.loser())
+    paths = served_routes()
+      .filter(((method, _)) => method == "GET")
+      .flat_map(((_, pattern)) => fill_in_path(pattern, [id]))
+    expect paths.has("/puzzles/{id}")
+    for path in paths { begin(path, client, "GET {path}", body_header) }
+
+    loss.befall(client)
+    for path in paths {
+      (late, fresh) = (finish(path, body), client.get(path))
+      expect (path, late.status(), late.body) == (path, fresh.status(), fresh.body)
+    }
+  })
+}
+
+test "a write that arrives late shows no clash, and doesn't repeat a stored reply" with scenarios {
+  loss = each(Loss.all)
+  with_server(() => {
+    (eve, ann) = (new_editor("eve"), sign_up("ann"))
+    ids = ["Secret", "Copy"].map(title => submit_grid(ann, title, ["EIGHTEEN"]).text_at("id"))
+    for id in ids { expect eve.post("/puzzles/{id}/accept", "").status() == 204 }
+
+    client = logged_in(loss.loser()).with_header("content-type", "application/json")
+    (keyed, date) = (client.with_header("idempotency-key", "once"), `{"date": "2040-01-03"}`)
+    expect keyed.put("/puzzles/{ids[0]}/date", date).status() == 204
+    begin("repeat", keyed, "PUT /puzzles/{ids[0]}/date", "Content-Length: {date.size}")
+    begin("clash", client, "PUT /puzzles/{ids[1]}/date", "Content-Length: {date.size}")
+
+    loss.befall(client)
+    for name in ["repeat", "clash"] {
+      reply = finish(name, date)
+      expect reply.status() == if loss is :dismissal { 403 } else { 401 }
+      expect not reply.contains("Secret")
+    }
   })
 }
