@@ -35,6 +35,8 @@
     accepted.
 16. The pages of a schedule that I read to its end are together the schedule as it stood at one
     moment.
+17. A request that finishes arriving after my token has ended, or I've been dismissed, shows me nothing
+    that I may no longer see.
 
 ## Other rules
 - Day ninety counts, so two runs of a long answer have to be at least 91 days apart.
@@ -69,6 +71,7 @@
 - A `/schedule` cursor gets `schedule_changed` even if the changes cancel out, or are all before `from`.
 - A cursor that can't be read gets the first page.
 - Editors may submit puzzles too, and accept their own.
+- A read may have a body, which is ignored. It's answered by its caller's rights once that has arrived.
 - A token lasts 30 days. A member has up to 20, and one more login ends the least recently used.
 - Names that differ only in case are the same name. The chief can't be dismissed.
 - A join without the right `Join-Code` gets 403 `not_invited`, whatever else is wrong with its name

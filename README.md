@@ -251,6 +251,9 @@ Only tested:
   scheduled puzzle, or on a return or a rejection and its note. Two small leaks are known. Someone
   who already has a hidden puzzle's id can tell that it still exists, since its 404 is slightly
   slower. And a new id shows how many others were made in the same millisecond.
+- That a request which finishes arriving after its token has ended, or its sender has been dismissed,
+  shows nothing that they may no longer see. src/late.tests tries every route that reads, and some
+  that write.
 - Editors acting at once, a revision during an accept, puzzles sent or returned during a shut-out, a
   login during a change of password, crashes and full disks.
 - That no single reply or crash shows half of a swap, and that a retry doesn't swap the two back.

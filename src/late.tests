@@ -3,8 +3,8 @@ import server/scenarios { Reply, TestClient, day, fill_in_path, move_clock, serv
 import ./puzzle { Puzzle }
 import ./samples
 import ./scenes {
-  accepted, logged_in, new_editor, put_date, put_password, put_puzzle, sign_up, submit_grid,
-  submit_ring, with_server,
+  accepted, logged_in, new_editor, put_date, put_password, put_puzzle, puzzle_json, sign_up,
+  submit_grid, submit_ring, with_server,
 }
 
 // Sends a request's headers, on the connection `name`, and holds back the body that they promise.
@@ -115,5 +115,25 @@ test "a write that arrives late shows no clash, and doesn't repeat a stored repl
       expect reply.status() == if loss is :dismissal { 403 } else { 401 }
       expect not reply.contains("Secret")
     }
+  })
+}
+
+test "nor is a large or chunked puzzle taken from a token that has ended" with scenarios {
+  (loss, is_chunked) = (each(Loss.all.filter(loss => loss is not :dismissal)), each(false, true))
+  with_server(() => {
+    _ = new_editor("eve")
+    client = logged_in(loss.loser()).with_header("content-type", "application/json")
+    ring = samples.ring()
+    body = puzzle_json(ring.title, ring.grid.rows, ring.clues) + " ".repeat(100_000)
+    (body_header, rest) = if is_chunked {
+      ("Transfer-Encoding: chunked", "{body.size.hex(1)}\r\n{body}\r\n0\r\n\r\n")
+    } else {
+      ("Content-Length: {body.size}", body)
+    }
+
+    routes = ["POST /puzzles", "PUT /puzzles/{submit_ring(client, "Ring").text_at("id")}"]
+    for route in routes { begin(route, client, route, body_header) }
+    loss.befall(client)
+    for route in routes { expect finish(route, rest).status() == 401 }
   })
 }

@@ -19,8 +19,12 @@ fn add_routes(edit router: http.Router<Text>) {
   router.health("/healthz", () => true)
 }
 
+// A caller may lose their token or role while they hold back a body, so nobody is let in until it
+// has arrived. On `:down`, the server reads the body and asks again.
 fn sign_in(request: http.SignInRequest) -> auth.SignIn<Text> {
-  members.identify_caller(request, database.members())
+  caller = members.identify_caller(request, database.members())
+  if caller is :known(_) and request.with_body() is none { return :down }
+  caller
 }
 
 fn main() {

@@ -1,7 +1,9 @@
 // The routes for sending puzzles in, reading them and withdrawing them.
+import error
 import json { Json }
 import time { Date }
 import server/http { Created, Reply, Request, Response, SignedIn }
+import server/rules
 import server/verbs { Verbs }
 import ./clues { Clues }
 import ./entries { Direction, entries_of }
@@ -27,6 +29,14 @@ fn NewPuzzle.puzzle(self) -> Puzzle {
   Puzzle { title: @title, grid: Grid { rows: @grid }, clues: @clues }
 }
 
+// `sign_in` can't wait for the body of a route that raises `max_body`. The store notices a token
+// that was ended meanwhile, but not one that ran out of time.
+fn refuse_if_expired(caller: SignedIn<Text>) {
+  if not database.members().list_sessions(rules.caller(caller)).any(session => session.is_current) {
+    fail error.new(401, "the session has ended", code: "bad_key")
+  }
+}
+
 data Receipt is Json { id: Text }
 
 fn submit(caller: SignedIn<Text>, request: Request, new: NewPuzzle) -> Response {
@@ -34,6 +44,7 @@ fn submit(caller: SignedIn<Text>, request: Request, new: NewPuzzle) -> Response 
     puzzle.title == new.title and puzzle.grid.rows == new.grid and puzzle.clues == new.clues
   }
 
+  refuse_if_expired(caller)
   sent = new.puzzle()
   database.write(request, caller, (state, tx) => {
     Created(Receipt { id: state.submit(edit tx, sent) }).respond()
@@ -50,6 +61,7 @@ fn revise(caller: SignedIn<Text>, request: Request, id: Str, new: NewPuzzle) -> 
       and puzzle.clues == new.clues
   }
 
+  refuse_if_expired(caller)
   sent = new.puzzle()
   database.write(request, caller, (state, tx) => {
     http.json_of(200, Revised { version: state.revise(tx, id, sent) })
