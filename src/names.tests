@@ -1,0 +1,42 @@
+// The names that may join.
+import json
+import server/scenarios { Reply, anonymous, start }
+import ./scenes { outcome, sign_up, try_login, with_server }
+
+const password = "a long password"
+
+fn try_join(name: Str) -> Reply {
+  anonymous().post("/join", json.object().put("name", name).put("password", password).finish())
+}
+
+// Cyrillic letters in "ann" and "chief", a full-width one in "ann", and a multiplication sign.
+const false_names: List<Text> = ["\u{430}nn", "\u{441}hief", "\u{FF41}nn", "a\u{D7}b"]
+
+test "a name from another alphabet can't join" with scenarios {
+  with_server(() => {
+    _ = sign_up("ann")
+    for name in false_names {
+      expect outcome(try_join(name)) == "400 bad_name"
+      expect try_login(name, password).status() == 401
+    }
+
+    expect outcome(anonymous().post("/join", "name=%D0%B0nn&password=a+long+password", :form))
+      == "400 bad_name"
+    for name in ["José", "Mary O'Neil", "zed@example.com"] {
+      expect try_join(name).text_at("name") == name
+    }
+
+    expect outcome(try_join("ANN")) == "409 taken"
+
+    start(["JOIN_CODE=open-sesame"])
+    expect outcome(try_join(false_names[0])) == "403 not_invited"
+  })
+}
+
+test "names that were already refused still are" with scenarios {
+  with_server(() => {
+    for name in ["", "..", "a/b", " ann", "ann ", "a\tb", "x".repeat(65), "é".repeat(33)] {
+      expect outcome(try_join(name)) == "400 bad_name"
+    }
+  })
+}
