@@ -42,7 +42,12 @@ fn Invitation.admits(self, sent: [u8]?) -> Bool {
 
 // server/members limits the rate of these two itself.
 fn join(_: Anyone<NoLimit>, request: Request) -> Response {
-  claim before members.sign_up_by_name(_, _) { last Invitation.admits returned true }
+  claim before members.sign_up_and_log_in(_, _, _, _) { last Invitation.admits returned true }
+  claim before members.sign_up_and_log_in(_, login, _, _) {
+    every letter in login.name.chars {
+      32 <= Int(letter) <= 126 or (0xC0 <= Int(letter) <= 0xFF and letter is not '×' | '÷')
+    }
+  }
 
   // A header that's sent twice isn't the code either.
   sent = request.header_bytes("join-code") catch error.Error { status: 400, .. } { none }
@@ -50,7 +55,10 @@ fn join(_: Anyone<NoLimit>, request: Request) -> Response {
     fail error.forbidden("joining takes the right Join-Code header", code: "not_invited")
   }
 
-  members.sign_up_by_name(request, database)
+  login = members.login_in(request, "name")
+  members.sign_up_and_log_in(request, login, database, (_, member) => {
+    member.to_member().to_response()
+  })
 }
 
 fn log_in(_: Anyone<NoLimit>, request: Request) -> Response {

@@ -40,3 +40,17 @@ test "names that were already refused still are" with scenarios {
     }
   })
 }
+
+test "of all the characters up to Cyrillic's last, just the listed ones may be in a name"
+    with scenarios {
+  listed = " !\"#$%&'()*+,-.0123456789:;<=>?@ABCDEFGHIJKLMNOPQRSTUVWXYZ[\\]^_`"
+    + "abcdefghijklmnopqrstuvwxyz\{|\}~"  // A slash is printable, but was always refused.
+    + "ÀÁÂÃÄÅÆÇÈÉÊËÌÍÎÏÐÑÒÓÔÕÖØÙÚÛÜÝÞßàáâãäåæçèéêëìíîïðñòóôõöøùúûüýþÿ"
+  with_server(() => {
+    for number in 0..0x500 {
+      letter = "{Char.of(u32(number)) else panic("these are all characters")}"
+      expected = if listed.contains(letter) { "200" } else { "400 bad_name" }
+      expect (letter, outcome(try_join("a{letter}{number}"))) == (letter, expected)
+    }
+  })
+}
