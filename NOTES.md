@@ -74,6 +74,7 @@
 - A read may have a body, which is ignored. It's answered by its caller's rights once that has arrived.
 - A token lasts 30 days. A member has up to 20, and one more login ends the least recently used.
 - Names that differ only in case are the same name. The chief can't be dismissed.
+- A name is judged as it's sent, so one that writes é as an e and a combining accent can't join.
 - A join without the right `Join-Code` gets 403 `not_invited`, whatever else is wrong with its name
   or password. A header that's sent twice isn't the right one.
 - A new password may be the same as the old one. It still ends every token.

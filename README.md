@@ -57,8 +57,13 @@ A grid is a rectangle of up to 50 by 50, written as rows of capitals from A to Z
 | `PUT`, `DELETE /editors/:name` | the chief | Appoints or dismisses an editor |
 | `GET /healthz` | anyone | Says whether the server is up |
 
-Anyone can join under any free name, even someone else's email address. So before you appoint an
-editor, ask them which name they joined under.
+A name that joins may have only printable ASCII, and the letters from U+00C0 to U+00FF (À to ÿ, without
+× and ÷). Any other gets 400 `bad_name`, as does one of over 64 bytes, or with a slash, or a space at
+either end. Members who already have other names keep them, and `CHIEF_NAME` may be in any alphabet.
+
+Look-alikes such as `l` and `I` remain, and anyone can join under any free name, even someone else's
+email address. So before you appoint an editor, ask them which name they joined under, and before you
+shut someone out, copy their `byline` instead of typing it.
 
 Editors see every puzzle, and constructors only their own. A list takes a `limit` of up to 200, and
 its `next` is the `cursor` for the following page. A write may be retried under an `Idempotency-Key`.
@@ -224,6 +229,8 @@ These are proved of the functions behind the routes. Unless a rule says otherwis
   removes all their submitted, returned and rejected puzzles, and touches no other puzzle.
 - If a join code is set, nobody can join without it, and the right one always passes that check.
   Reading `JOIN_CODE` and the `Join-Code` header is only tested.
+- A name that `POST /join` accepts has only the characters listed above. That each of those is allowed
+  is only tested.
 
 These aren't proved, but are checked on every call, which saves nothing if the check fails:
 

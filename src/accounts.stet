@@ -40,6 +40,11 @@ fn Invitation.admits(self, sent: [u8]?) -> Bool {
   sent is some(guess) and sha256.constant_time_eq(guess, code.expose())
 }
 
+// Other alphabets have letters that look just like these, so a stranger could pass for a member.
+fn is_latin(name: Str) -> Bool {
+  name.chars.all(letter => letter is ' '..='~' | 'À'..='Ö' | 'Ø'..='ö' | 'ø'..='ÿ')
+}
+
 // server/members limits the rate of these two itself.
 fn join(_: Anyone<NoLimit>, request: Request) -> Response {
   claim before members.sign_up_and_log_in(_, _, _, _) { last Invitation.admits returned true }
@@ -56,6 +61,13 @@ fn join(_: Anyone<NoLimit>, request: Request) -> Response {
   }
 
   login = members.login_in(request, "name")
+  if not is_latin(login.name) {
+    fail error.bad_request(
+      "a name may have only ASCII and the letters from À to ÿ",
+      code: "bad_name",
+    )
+  }
+
   members.sign_up_and_log_in(request, login, database, (_, member) => {
     member.to_member().to_response()
   })

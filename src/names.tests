@@ -1,7 +1,9 @@
 // The names that may join.
 import json
 import server/scenarios { Reply, anonymous, start }
-import ./scenes { outcome, sign_up, try_login, with_server }
+import ./scenes {
+  logged_in, outcome, sign_up, start_with_chief, submit_ring, try_login, with_server,
+}
 
 const password = "a long password"
 
@@ -52,5 +54,21 @@ test "of all the characters up to Cyrillic's last, just the listed ones may be i
       expected = if listed.contains(letter) { "200" } else { "400 bad_name" }
       expect (letter, outcome(try_join("a{letter}{number}"))) == (letter, expected)
     }
+  })
+}
+
+// A chief who has been replaced is the only way to get such a constructor today.
+test "a member who has a name that couldn't join can do all that another can" with scenarios {
+  with_server(() => {
+    start_with_chief("田中", "田中 password")
+    start_with_chief("dana", "dana password")
+    (dana, in_path) = (logged_in("dana"), "田中".percent_encode())
+    expect submit_ring(logged_in("田中"), "Ring").status() == 201
+
+    expect dana.put("/shut-out/{in_path}", "").status() == 204
+    expect outcome(try_login("田中", "田中 password")) == "403 shut_out"
+    expect dana.delete("/shut-out/{in_path}").status() == 204
+    expect dana.put("/editors/{in_path}", "").status() == 204
+    expect logged_in("田中").get("/long-answers").status() == 200
   })
 }
