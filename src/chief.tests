@@ -1,7 +1,7 @@
 // Replacing the chief.
 import server/members
 import server/saved_state
-import server/scenarios
+import server/scenarios { checkpoint, send_sigterm }
 import ./main
 import ./scenes {
   editors_seen_by, logged_in, new_editor, sign_up, start_with_chief, submit_ring, try_login,
@@ -37,12 +37,25 @@ test "a new chief replaces the old one, and a name that's taken changes nothing"
   })
 }
 
-test "a new chief whose password is refused replaces nobody, and can be tried again"
+test "a start whose new chief is refused fails, replaces nobody, and can be tried again"
     with scenarios {
+  (name, password, reason) = each(
+    ("dana", "short", "CHIEF_PASSWORD: it has to be 8"),
+    ("dana", "", "CHIEF_PASSWORD: it isn't set"),
+    ("..", "a good password", "bad_name"),
+  )
+
   with_server(() => {
-    chief = logged_in("chief")
-    start_with_chief("dana", "short")
-    expect chief.get("/long-answers").status() == 200
+    (_, chief) = (new_editor("eve"), logged_in("chief"))
+    send_sigterm()
+    since = checkpoint()
+    start_with_chief(name, password)
+    expect since.exit_codes() == [2] and since.output() == "" and since.was_logged(reason)
+
+    for chief_password in ["chief password", "short"] {
+      start_with_chief("chief", chief_password)
+      expect editors_seen_by(chief) == ["chief", "eve"]
+    }
 
     start_with_chief("dana", "dana password")
     expect chief.get("/long-answers").status() == 401
