@@ -1,7 +1,7 @@
 // Replacing the chief.
 import server/members
 import server/saved_state
-import server/scenarios { checkpoint, send_sigterm }
+import server/scenarios { DiskFault, checkpoint, send_sigterm, set_disk_fault }
 import ./main
 import ./scenes {
   editors_seen_by, logged_in, new_editor, sign_up, start_with_chief, submit_ring, try_login,
@@ -60,6 +60,34 @@ test "a start whose new chief is refused fails, replaces nobody, and can be trie
     start_with_chief("dana", "dana password")
     expect chief.get("/long-answers").status() == 401
     expect logged_in("dana").get("/long-answers").status() == 200
+  })
+}
+
+test "a server that serves has a member with its chief's name, and one that doesn't changed no role"
+    with scenarios {
+  name = each("dana", "EVE", "d@example.com", "Jose\u{301}", " ", "dana ", "a/b", "x".repeat(65))
+  (password, disk) = each(
+    ("a good password", DiskFault.ok),
+    ("a good password", DiskFault.full),
+    ("short", DiskFault.ok),
+    ("password", DiskFault.ok),
+  )
+
+  with_server(() => {
+    (eve, chief) = (new_editor("eve"), logged_in("chief"))
+    send_sigterm()
+    set_disk_fault(disk, optional: true)
+    since = checkpoint()
+    start_with_chief(name, password)
+    set_disk_fault(:ok)
+    if since.exit_codes().is_empty() {
+      // Letting in is refused with 403 for an editor or a chief, and with 404 for nobody.
+      expect eve.delete("/shut-out/{name.percent_encode()}").status() == 403
+    } else {
+      expect since.exit_codes()[0] != 0 and since.output() == ""
+      start_with_chief("chief", "chief password")
+      expect editors_seen_by(chief) == ["chief", "eve"]
+    }
   })
 }
 
