@@ -37,6 +37,7 @@
     moment.
 17. A request that finishes arriving after my token has ended, or I've been dismissed, shows me nothing
     that I may no longer see.
+18. A server that's serving has a member with its `CHIEF_NAME`, if it was given one.
 
 ## Other rules
 - Day ninety counts, so two runs of a long answer have to be at least 91 days apart.

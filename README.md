@@ -169,9 +169,10 @@ request is served, every earlier chief becomes a constructor and their tokens en
 stay, and so do the editors. They keep their password, so whoever has it can still log in as that
 constructor, until it's changed or they're shut out.
 
-A start with a name that's taken, even a former chief's, changes nobody's role or password. Nor does
-one with a password that joining would refuse. The server starts all the same, so check that you can
-log in as the new chief. A thief may have appointed editors, so then go through `GET /editors`.
+If the new chief can't be added, as when their password is too short or the disk is full, the server
+logs why and exits with a failure, having served nothing and changed nobody's role. A start with a name
+that's taken, even a former chief's, changes nobody's role or password, but does serve. So check that
+you can log in as the new chief. A thief may have appointed editors, so then go through `GET /editors`.
 
 ## What's proved, and what's tested
 
@@ -265,6 +266,7 @@ Only tested:
   login during a change of password, crashes and full disks.
 - That no single reply or crash shows half of a swap, and that a retry doesn't swap the two back.
 - That the pages of a schedule belong together. src/model.tests follows a cursor across every step.
+- That a start fails if it leaves nobody with its `CHIEF_NAME`.
 - Upgrading a puzzle that the earlier program saved.
 - On the built server, the largest puzzles, five years of schedule, and clearing full memory of junk.
   slow/many_rejected.py, which is run by hand, shuts out someone with 32,000 rejected puzzles.

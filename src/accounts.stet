@@ -173,7 +173,8 @@ fn let_in(caller: Staff<Text>, request: Request, name: Str) -> Response {
 fn member_named(tx: Tx, name: Str) -> Member { error.found(tx.members.any_by_name(name)) }
 
 // Adds the chief that the settings name, unless that name is taken. The same change makes every
-// earlier chief a constructor, and ends their tokens. Older data may have several.
+// earlier chief a constructor, and ends their tokens. Older data may have several. It fails if
+// that leaves nobody with the name.
 pub fn install_chief() {
   members.add_admin_from_env_with(
     "CHIEF_NAME",
@@ -191,4 +192,10 @@ pub fn install_chief() {
       }
     },
   )
+
+  // If it couldn't add them, the library has only logged why, in a warning.
+  name = settings.text("CHIEF_NAME") else return
+  if not name.is_empty() and database.members().any_by_name(name) is none {
+    fail settings.invalid("CHIEF_NAME", "that chief couldn't be added, so the server won't start")
+  }
 }

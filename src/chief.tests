@@ -91,13 +91,14 @@ test "a server that serves has a member with its chief's name, and one that does
   })
 }
 
-test "whatever fails during the start, the new chief is never there beside the old" with scenarios {
+test "whatever fails during the start, the server that serves has just the new chief"
+    with scenarios {
   with_server(() => {
     stolen = logged_in("chief")
     simulate(() => start_with_chief("dana", "dana password"))
-    is_replaced = try_login("dana", "dana password").status() == 200
-    expect stolen.get("/long-answers").status() == if is_replaced { 401 } else { 200 }
-    expect logged_in("chief").get("/long-answers").status() == if is_replaced { 403 } else { 200 }
+    expect try_login("dana", "dana password").status() == 200
+    expect stolen.get("/long-answers").status() == 401
+    expect logged_in("chief").get("/long-answers").status() == 403
   })
 }
 
