@@ -1,8 +1,8 @@
 import json
 import tasks
 import server/scenarios {
-  Reply, TestClient, anonymous, as_user, day, kill, minute, move_clock, power_loss, start, wait,
-  write,
+  Checkpoint, Reply, TestClient, anonymous, as_user, checkpoint, day, kill, minute, move_clock,
+  power_loss, start, wait, write,
 }
 import ./scenes {
   new_editor, logged_in, put_password, sign_up, submit_ring, try_login, with_server,
@@ -131,6 +131,27 @@ test "with an empty join code, anyone may join" with scenarios {
     start(["JOIN_CODE="])
     expect join_with_code("ann", none).status() == 200
     expect join_with_code("bo", "any code").status() == 200
+  })
+}
+
+// How many of the lines that were logged name JOIN_CODE and say that anyone may join.
+fn open_door_warnings(since: Checkpoint) -> Int {
+  since.log_lines().count(line => line.contains("JOIN_CODE") and line.contains("anyone may join"))
+}
+
+test "a start with no join code warns once, and one with a code logs neither that nor the code"
+    with scenarios {
+  with_server(() => {
+    settings: List<(List<Text>, Int)> = [
+      ([], 1),
+      (["JOIN_CODE="], 1),
+      (["JOIN_CODE=open-sesame"], 0),
+    ]
+    for (changes, warnings) in settings {
+      since = checkpoint()
+      start(changes)
+      expect open_door_warnings(since) == warnings and not since.was_logged("open-sesame")
+    }
   })
 }
 
