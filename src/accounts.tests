@@ -155,6 +155,16 @@ test "a start with no join code warns once, and one with a code logs neither tha
   })
 }
 
+test "whatever the join code is, the log warns exactly when a stranger can join" with scenarios {
+  code = each("", " ", "\t", "0", "none", "\"\"", "$CODE", "é", "x".repeat(5_000))
+  with_server(() => {
+    since = checkpoint()
+    start(["JOIN_CODE={code}"])
+    is_open = [none, some("")].any(sent => join_with_code("cy", sent).status() == 200)
+    expect open_door_warnings(since) == if is_open { 1 } else { 0 }
+  })
+}
+
 test "a new password ends every token, and a refused one changes nothing" with scenarios {
   with_server(() => {
     earlier = [sign_up("ann"), logged_in("ann")]
