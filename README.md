@@ -147,9 +147,10 @@ first.
 To keep strangers out, set `JOIN_CODE`, and give it to those you invite. `POST /join` then needs a
 `Join-Code` header that's exactly the same, or it gets 403 `not_invited`. Logins need no code. Choose
 a long, random one, since guesses aren't limited, and with no space at either end, which a header
-can't carry. **Without it anyone may join,** and someone who is shut out can come back under another
-name. Each account can keep about 30 MB waiting, so fifteen fill 512 MB of memory in seconds, and
-everyone's submissions then get 507 until those accounts are shut out.
+can't carry. **If it's empty or unset, anyone may join,** and each start logs a warning that says so.
+Someone who is shut out can then come back under another name. Each account can keep about 30 MB
+waiting, so fifteen fill 512 MB of memory in seconds, and everyone's submissions then get 507 until
+those accounts are shut out.
 
 A shut-out leaves that member's `Idempotency-Key`s, which the server keeps in memory for a day, at
 300 to 500 bytes each. So memory that's been filled with keys, and not puzzles, is only freed as they
@@ -266,7 +267,7 @@ Only tested:
   login during a change of password, crashes and full disks.
 - That no single reply or crash shows half of a swap, and that a retry doesn't swap the two back.
 - That the pages of a schedule belong together. src/model.tests follows a cursor across every step.
-- That a start fails if it leaves nobody with its `CHIEF_NAME`.
+- That a start fails if it leaves nobody with its `CHIEF_NAME`, and warns if anyone may join.
 - Upgrading a puzzle that the earlier program saved.
 - On the built server, the largest puzzles, five years of schedule, and clearing full memory of junk.
   slow/many_rejected.py, which is run by hand, shuts out someone with 32,000 rejected puzzles.

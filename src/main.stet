@@ -1,5 +1,6 @@
 // The crossword desk's server. state.stet has the data, and the rules that every change follows.
 import cores
+import logging
 import settings
 import system
 import server/auth
@@ -38,6 +39,10 @@ fn main() {
   invitation = accounts.Invitation { code: settings.secret("JOIN_CODE") }
   with saved_state.Store = database.open(), settings.Given = settings.give(invitation) {
     accounts.install_chief()
+    if invitation.code is none {
+      logging.warn("JOIN_CODE is empty or unset, so anyone may join")
+    }
+
     cores.each(config.core_count(port), _ => {
       http.serve(
         host,
