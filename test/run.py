@@ -2,6 +2,7 @@
 """Tries the built server on what a simulation can't show: the largest puzzles, years of schedule,
 editors on several cores, a real kill, and memory that's full of junk."""
 import datetime
+import http.client
 import json
 import os
 import random
@@ -138,6 +139,19 @@ def try_years_of_schedule(editor, days):
     call(editor, "PUT", "/long-answers", {"min_letters": 9}, 204)
     assert call(editor, "PUT", "/long-answers", {"min_letters": 2}, 409)[1]["clashes"]
     assert len(call(editor, "GET", "/schedule?limit=200")[1]["puzzles"]) == 200
+    assert len({each["date"] for each in read_schedule(editor, "limit=200")}) == days
+
+
+def read_schedule(editor, query):
+    """Returns every page's puzzles, or None if the schedule changed between two pages."""
+    shown, cursor = [], ""
+    while cursor is not None:
+        status, page = call(editor, "GET", f"/schedule?{query}&cursor={cursor}")
+        if status != 200:
+            assert (status, page["error"]) == (409, "schedule_changed"), page
+            return None
+        shown, cursor = shown + page["puzzles"], page["next"]
+    return shown
 
 
 def try_a_race(editor):
@@ -179,13 +193,38 @@ def try_swapping_at_once(chief):
         assert [each["date"] for each in shown] == dates, shown
         assert {each["id"] for each in shown} == set(ids), shown
 
+    def expect_pages_to_agree():
+        shown = read_schedule(eve, f"from={dates[0]}&limit=1")
+        if shown is not None:
+            assert [each["date"] for each in shown] == dates, shown
+            assert {each["id"] for each in shown} == set(ids), shown
+
     for _ in range(30):
         with ThreadPoolExecutor(6) as pool:
             calls = [pool.submit(swap, eve, a, b, 204), pool.submit(swap, chief, b, c, 204)]
-            calls += [pool.submit(expect_one_on_each_date) for _ in range(8)]
+            for _ in range(8):
+                calls += [pool.submit(expect_one_on_each_date), pool.submit(expect_pages_to_agree)]
         for each in calls:
             each.result()
         expect_one_on_each_date()
+
+
+def try_a_late_read(chief):
+    token = token_from("/join", "late")
+    call(chief, "PUT", "/editors/late", expected=204)
+    held = http.client.HTTPConnection(os.environ["URL"].removeprefix("http://"), timeout=60)
+    held.request("GET", "/puzzles", headers={"Authorization": f"Bearer {token}", "Content-Length": "1"})
+    call(chief, "DELETE", "/editors/late", expected=204)
+    held.send(b"x")
+    assert json.load(held.getresponse())["puzzles"] == []
+    held.close()
+
+
+def try_a_chief_with_no_password():
+    settings = {**os.environ, "CHIEF_NAME": "dana"}
+    settings.pop("CHIEF_PASSWORD", None)
+    ended = subprocess.run([os.environ["PROGRAM"]], env=settings, capture_output=True, timeout=60)
+    assert (ended.returncode, ended.stdout) == (2, b"") and b"CHIEF_PASSWORD" in ended.stderr, ended
 
 
 def fill_memory(constructor):
@@ -220,9 +259,11 @@ if __name__ == "__main__":
         losers = try_a_race(chief)
         try_revising_while_accepting(chief)
         try_swapping_at_once(chief)
+        try_a_late_read(chief)
 
         server.kill()
         server.wait()
+        try_a_chief_with_no_password()
         server = start()
         assert call(chief, "GET", "/long-answers")[1] == {"min_letters": 9}
         assert put_date(chief, losers[0], 50, 409)[1]["clashes"][0]["answer"] == "CRUCIVERBALIST"
