@@ -78,7 +78,8 @@ the `puzzle` at fault and lists its `clashes`, each with the `answer` and the ot
 
 The pages of `/schedule` are together the schedule as it stood at the first of them. With no `from`,
 they keep the first page's, even past midnight. A cursor outlasts a restart, but can get one of these,
-and the reader then starts again with none:
+and the reader then starts again with none. Each change of date begins a new *edition* of the editors'
+schedule and of its constructor's, and a cursor is only good for the one that it came from.
 
 | Refusal | When |
 |-|-|
@@ -209,8 +210,8 @@ These are proved of the functions behind the routes. Unless a rule says otherwis
   it gains no note is only tested.
 - A new `min_letters` is refused exactly when a puzzle that hasn't run would have a clash.
 - A swap of two different puzzles succeeds exactly when the section on it says. It trades their dates
-  and changes nothing else, and one that's refused changes nothing. Refusing to swap a puzzle with
-  itself is only tested.
+  and changes nothing else about any puzzle, and one that's refused changes nothing. Refusing to swap
+  a puzzle with itself is only tested.
 - When only a clash stands in the way of a date, a swap or a new `min_letters`, the refusal names a
   puzzle at fault and exactly the clashes that it would have afterward. Each has the right answer, id,
   title and date, in the JSON too.
@@ -223,7 +224,7 @@ These are proved of the functions behind the routes. Unless a rule says otherwis
   Before it's cut into pages, a list has every puzzle that belongs on it. It's only tested that the
   pages come in order and lose nothing.
 - A `/schedule` cursor that has an edition is followed exactly when that's the present edition of the
-  caller's schedule. It's only tested that `next` carries the right one, and that an edition changes
+  caller's schedule. Writing and reading a cursor are only tested, and so is that an edition changes
   for nothing but a date.
 - Only the chief can use the routes that appoint, dismiss and list editors. Appointing gives no role
   but an editor's, and dismissing gives only a lower one.
@@ -268,10 +269,11 @@ Only tested:
 - That no single reply or crash shows half of a swap, and that a retry doesn't swap the two back.
 - That the pages of a schedule belong together. src/model.tests follows a cursor across every step.
 - That a start fails if it leaves nobody with its `CHIEF_NAME`, and warns if anyone may join.
-- Upgrading a puzzle that the earlier program saved.
+- Upgrading a puzzle that was saved before there were versions.
 - On the built server, the largest puzzles, five years of schedule, and clearing full memory of junk.
   slow/many_rejected.py, which is run by hand, shuts out someone with 32,000 rejected puzzles.
 
 To read the code, start at src/puzzle.stet for the grid checks, src/clashes.stet for the ninety-day
-rule, src/decisions.stet for an editor's answers, src/lists.stet for the lists, src/accounts.stet for
-members, and src/state.stet for the data and the rules that every change follows.
+rule, src/decisions.stet for an editor's answers, src/lists.stet for the lists, src/editions.stet for
+the schedule's cursors, src/accounts.stet for members, and src/state.stet for the data and the rules
+that every change follows.

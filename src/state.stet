@@ -272,7 +272,7 @@ fn Submission.is_revision_of(self, earlier: Submission) -> Bool {
     and self == Submission { ..earlier, puzzle: @puzzle, version: @version, stage: :submitted }
 }
 
-// Whether everything but this one submission is as it was.
+// Whether the other submissions, and what counts as long, are as they were.
 spec fn State.differs_only_at(self, was: State, id: Text) -> Bool {
   @submissions.differs_only_at(was.submissions, id) and @long_answer_size == was.long_answer_size
 }
