@@ -132,14 +132,17 @@ def try_largest_puzzles(editor):
 def try_years_of_schedule(editor, days):
     def schedule(day):
         rows = random_grid(15, lambda row, column: (row, column) in [(7, 4), (4, 7), (7, 10), (10, 7)])
-        put_date(editor, accepted(editor, puzzle(rows)), day, 204)
+        puzzle_id = accepted(editor, puzzle(rows))
+        put_date(editor, puzzle_id, day, 204)
+        return puzzle_id
 
+    earlier = [each["id"] for each in read_schedule(editor, "limit=200")]
     with ThreadPoolExecutor(8) as pool:
-        list(pool.map(schedule, range(10, 10 + days)))
+        added = list(pool.map(schedule, range(10, 10 + days)))
     call(editor, "PUT", "/long-answers", {"min_letters": 9}, 204)
     assert call(editor, "PUT", "/long-answers", {"min_letters": 2}, 409)[1]["clashes"]
     assert len(call(editor, "GET", "/schedule?limit=200")[1]["puzzles"]) == 200
-    assert len({each["date"] for each in read_schedule(editor, "limit=200")}) == days
+    assert sorted(each["id"] for each in read_schedule(editor, "limit=200")) == sorted(earlier + added)
 
 
 def read_schedule(editor, query):
