@@ -1,43 +1,32 @@
 # Notes
 
-## Open questions about the spec
-- **What should a `/schedule` cursor get once its reader has been appointed or dismissed?** Carrying on
-  would break rule 16, and only a changed date may bring `schedule_changed`. So it gets 409
-  `stale_cursor`, whether or not a date has changed too.
-
 ## Rules that must always hold
 1. A long answer never runs twice within ninety days, whichever puzzle was scheduled first, and
    even when two editors act at once.
 2. When a date is refused, I'm told which answer clashes and with which puzzle, and I'm never
    refused for a clash that isn't there.
-3. A grid gets in only if it looks the same after a half turn, all its letters connect, and its
+3. A puzzle that has run keeps its date, so its answers go on counting against later ones.
+4. A grid gets in only if it looks the same after a half turn, all its letters connect, and its
    numbering is correct.
-4. No other constructor can see my submission. Nobody else can alter what I sent, and I can only
-   while it's submitted or returned.
-5. Only editors accept, return and reject puzzles, give them dates, swap those and say how many
+5. No other constructor can see my puzzle or its notes. Nobody else can alter what I sent, and I can
+   only while it's submitted or returned. It's removed only when I withdraw it or an editor shuts me
+   out, and until then no note on it is changed or lost.
+6. Only editors accept, return and reject puzzles, add notes, give dates, swap those and say how many
    letters count as long.
-6. A puzzle that has run keeps its date, so its answers go on counting against later ones.
-7. An acceptance ends only when an editor returns a puzzle that has no date, and nobody can remove
-   an accepted puzzle. A rejection is never undone.
-8. A list has every puzzle that I may see and asked for, and no others.
-9. Shutting someone out leaves none of their submitted, returned or rejected puzzles, even one sent
-   or returned at that moment, and touches no other puzzle.
-10. My puzzle is removed only when I withdraw it, or an editor shuts me out.
+7. What's accepted, and what runs, is exactly the version that the editor named, as its constructor
+   sent it, even if they revise at that moment. An acceptance ends only when an editor returns a
+   puzzle that has no date, and nobody can remove an accepted puzzle. A rejection is never undone.
+8. A swap changes nothing but two puzzles' dates, and so whether they show as scheduled or accepted.
+   It happens whole or not at all. No reply shows half of one, even after a crash, and one that's
+   refused changes nothing.
+9. A list has every puzzle that I may see and asked for, and no others. The pages of a schedule that
+   I read to its end are together the schedule as it stood at one moment.
+10. Shutting someone out leaves none of their submitted, returned or rejected puzzles, even one sent
+    or returned at that moment, and touches no other puzzle.
 11. Once my password is changed, I log out everywhere, I'm shut out or I'm replaced as chief, no
-    earlier token of mine works, even after a restart.
-12. What's accepted, and what runs, is exactly the version that the editor named, as its constructor
-    sent it, even if they revise at that moment.
-13. Only an editor adds a note. While its puzzle exists it's never changed or lost, and no other
-    constructor can see it.
-14. A swap happens whole or not at all. No reply shows half of one, even after a crash, and one
-    that's refused changes nothing.
-15. A swap changes nothing but those two puzzles' dates, and so whether they show as scheduled or
-    accepted.
-16. The pages of a schedule that I read to its end are together the schedule as it stood at one
-    moment.
-17. A request that finishes arriving after my token has ended, or I've been dismissed, shows me nothing
-    that I may no longer see.
-18. A server that's serving has a member with its `CHIEF_NAME`, if it was given one.
+    earlier token of mine works, even after a restart. A request that finishes arriving after my token
+    has ended, or I've been dismissed, shows me nothing that I may no longer see.
+12. A server that's serving has a member with its `CHIEF_NAME`, if it was given one.
 
 ## Other rules
 - Day ninety counts, so two runs of a long answer have to be at least 91 days apart.
