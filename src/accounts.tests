@@ -5,7 +5,7 @@ import server/scenarios {
   power_loss, start, wait, write,
 }
 import ./scenes {
-  new_editor, logged_in, put_password, sign_up, submit_ring, try_login, with_server,
+  new_editor, logged_in, outcome, put_password, sign_up, submit_ring, try_login, with_server,
 }
 
 test "an editor sees every submission, until they're dismissed" with scenarios {
@@ -280,6 +280,29 @@ test "of two who change one password at once, only one succeeds" with scenarios 
         == if status == 200 { 200 } else { 401 }
       expect clients[i].get("/puzzles").status() == 401
     }
+  })
+}
+
+test "a join that's retried under its key finds the name taken, though the first worked"
+    with scenarios {
+  with_server(() => {
+    (cy, login) =
+      (anonymous().with_header("idempotency-key", "key"), "name=cy&password=cy+password")
+    expect cy.post("/join", login, :form).status() == 200
+    expect outcome(cy.post("/join", login, :form)) == "409 taken"
+    expect try_login("cy", "cy password").status() == 200
+  })
+}
+
+test "a change of password that's retried under its key gets 401, though the first worked"
+    with scenarios {
+  with_server(() => {
+    ann = sign_up("ann").with_header("idempotency-key", "key")
+    for status in [200, 401] {
+      expect put_password(ann, "ann password", "a better password").status() == status
+    }
+
+    expect try_login("ann", "a better password").status() == 200
   })
 }
 

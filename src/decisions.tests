@@ -175,3 +175,19 @@ test "whatever fails, two editors' acknowledged notes are kept, and a retry adds
     expect notes_on(ann, id).sorted() == expected
   })
 }
+
+test "a constructor can withdraw a rejected puzzle, note and all, and send it again"
+    with scenarios {
+  with_server(() => {
+    (ann, eve) = (sign_up("ann"), new_editor("eve"))
+    id = submit_ring(ann, "Ring").text_at("id")
+    expect post_note(eve, id, "reject", "Too small for us").status() == 204
+    expect ann.delete("/puzzles/{id}").status() == 204
+
+    resent = submit_ring(ann, "Ring")
+    new_id = resent.text_at("id")
+    expect resent.status() == 201 and new_id != id
+    expect standing(eve, new_id) == "Ring submitted 1" and notes_on(eve, new_id).is_empty()
+    expect eve.get("/puzzles?status=rejected").int_at("puzzles.size") == 0
+  })
+}

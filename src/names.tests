@@ -72,3 +72,11 @@ test "a member who has a name that couldn't join can do all that another can" wi
     expect logged_in("田中").get("/long-answers").status() == 200
   })
 }
+
+test "names that differ only in case are the same name, even with an accent" with scenarios {
+  with_server(() => {
+    expect try_join("jos\u{E9}").status() == 200
+    expect outcome(try_join("JOS\u{C9}")) == "409 taken"
+    expect try_login("JOS\u{C9}", password).text_at("name") == "jos\u{E9}"
+  })
+}

@@ -128,3 +128,47 @@ test "a cursor with no edition is refused, and one that can't be read gets the f
     }
   })
 }
+
+// Gives Ann the puzzles A, B and C, on 2040-01-03, 2040-01-05 and 2040-01-07, and returns their
+// ids.
+fn three_of_anns(ann: TestClient, eve: TestClient) -> List<Text> {
+  [("A", "2040-01-03"), ("B", "2040-01-05"), ("C", "2040-01-07")].map(((title, date)) => {
+    id = submit_ring(ann, title).text_at("id")
+    expect eve.post("/puzzles/{id}/accept", "").status() == 204
+    expect put_date(eve, id, date).status() == 204
+    id
+  })
+}
+
+test "editors can follow each other's cursors, and anyone else's is stale, even if a date changed"
+    with scenarios {
+  with_server(() => {
+    (ann, bob, eve, chief) = (sign_up("ann"), sign_up("bob"), new_editor("eve"), logged_in("chief"))
+    ids = three_of_anns(ann, eve)
+    (anns, eves) = (first_page(ann), first_page(eve))
+    expect page_after(chief, eves).text_at("puzzles.0.title") == "B"
+    for (client, page) in [(bob, anns), (eve, anns), (ann, eves)] {
+      expect outcome(page_after(client, page)) == "409 stale_cursor"
+    }
+
+    expect chief.delete("/editors/eve").status() == 204
+    expect post_swap(chief, ids[0], ids[1]).status() == 204
+    expect outcome(page_after(eve, eves)) == "409 stale_cursor"
+  })
+}
+
+test "a reader starts again even if the changes cancel out, or are all before their `from`"
+    with scenarios {
+  with_server(() => {
+    eve = new_editor("eve")
+    ids = three_of_anns(sign_up("ann"), eve)
+    page = first_page(eve)
+    for _ in 0..2 { expect post_swap(eve, ids[0], ids[1]).status() == 204 }
+    expect outcome(page_after(eve, page)) == "409 schedule_changed"
+
+    later = eve.get("/schedule?limit=1&from=2040-01-05")
+    expect read_on(eve, later) == "B 2040-01-05, C 2040-01-07"
+    expect put_date(eve, ids[0], "2040-01-02").status() == 204
+    expect outcome(page_after(eve, later)) == "409 schedule_changed"
+  })
+}

@@ -126,3 +126,24 @@ test "a puzzle that's revised as it's accepted is accepted as it was read, or no
       or ending == ["Bat submitted 2", "200", "409 wrong_version"]
   })
 }
+
+test "a version of 2^63 or more can't be read" with scenarios {
+  with_server(() => {
+    eve = new_editor("eve")
+    path = "/puzzles/{submit_ring(sign_up("ann"), "Ring").text_at("id")}/accept"
+    expect outcome(eve.post("{path}?version=9223372036854775807", "")) == "409 wrong_version"
+    expect eve.post("{path}?version=9223372036854775808", "").status() == 400
+  })
+}
+
+test "a note or a revision that can't be read gets 400, whatever puzzle it's for" with scenarios {
+  with_server(() => {
+    (ann, bob, eve) = (sign_up("ann"), sign_up("bob"), new_editor("eve"))
+    expect post_note(eve, "nothing", "reject", "").status() == 400
+
+    ring = samples.ring()
+    for id in [submit_ring(ann, "Ring").text_at("id"), "nothing"] {
+      expect bob.put("/puzzles/{id}", puzzle_json("", ring.grid.rows, ring.clues)).status() == 400
+    }
+  })
+}

@@ -2,7 +2,7 @@ import tasks
 import server/scenarios { TestClient, anonymous, stored_rows }
 import ./samples
 import ./scenes {
-  accepted, new_editor, put_date, send, sign_up, submit_grid, submit_ring, with_server,
+  accepted, new_editor, outcome, put_date, send, sign_up, submit_grid, submit_ring, with_server,
 }
 
 test "a constructor submits a puzzle with their token" with scenarios {
@@ -229,5 +229,40 @@ test "a full quota stops only new puzzles, and two can't take its last place" wi
     statuses = simulate(only: [], () => tasks.map_index(2, _ => submit_ring(eve, "Last").status()))
     expect statuses.has(201) and statuses.has(409)
     expect eve.post("/puzzles/{ids[1]}/accept", "").status() == 204
+  })
+}
+
+test "a grid's first fault is the one that's named, even when the quota is full" with scenarios {
+  with_server(() => {
+    ann = sign_up("ann")
+    for _ in 0..100 { expect submit_ring(ann, "Ring").status() == 201 }
+    expect submit_ring(ann, "Ring").status() == 409
+
+    // The first is also in two pieces, and the second is also misnumbered.
+    expect outcome(submit_grid(ann, "Lopsided", ["CAT", "###", "DO#"])) == "422 not_symmetric"
+    expect outcome(send(ann, "Split", ["CAT", "###", "DOG"], samples.ring().clues))
+      == "422 not_connected"
+  })
+}
+
+test "a page has 50 puzzles, unless a limit from 1 to 200 says otherwise" with scenarios {
+  with_server(() => {
+    ann = sign_up("ann")
+    for _ in 0..100 { expect submit_ring(ann, "Ring").status() == 201 }
+    (usual, whole) = (ann.get("/puzzles"), ann.get("/puzzles?limit=200"))
+    expect usual.int_at("puzzles.size") == 50 and usual.json_at("next") != "null"
+    expect whole.int_at("puzzles.size") == 100 and whole.json_at("next") == "null"
+    for list in ["/puzzles", "/schedule"] {
+      for limit in [0, 201] { expect ann.get("{list}?limit={limit}").status() == 400 }
+    }
+  })
+}
+
+test "a list can't be narrowed to a status or a date that doesn't exist" with scenarios {
+  with_server(() => {
+    ann = sign_up("ann")
+    for path in ["/puzzles?status=lost", "/schedule?from=2040-02-30"] {
+      expect ann.get(path).status() == 400
+    }
   })
 }
