@@ -275,5 +275,5 @@ Only tested:
 
 To read the code, start at src/puzzle.stet for the grid checks, src/clashes.stet for the ninety-day
 rule, src/decisions.stet for an editor's answers, src/lists.stet for the lists, src/editions.stet for
-the schedule's cursors, src/accounts.stet for members, and src/state.stet for the data and the rules
-that every change follows.
+the schedule's cursors, src/accounts.stet for members, src/state.stet for the data, and src/rules.stet
+for the rules that every change follows.

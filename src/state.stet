@@ -1,5 +1,5 @@
-// The stored data, and the rules that every change to it follows. access.stet says who may see it.
-part access, clashes, decisions, editions, lists, schedule, shut_out
+// The stored data. rules.stet says what every change to it follows, and access.stet who may see it.
+part access, clashes, decisions, editions, lists, rules, schedule, shut_out
 
 import error
 import json { Json }
@@ -125,152 +125,7 @@ pub type State {
 
 pub State is store.Tables
 
-const max_waiting = 100
-
 pub const database = saved_state.Database<State>.new()
-
-pub State is saved_state.Stored {
-  keeps_members = true
-
-  // This runs after every change. If a rule is broken, nothing is saved.
-  fn rules(before: State, after: State, edit tx: Tx) {
-    State { submissions, long_answer_size, editions } = after
-    is_editor = tx.role >= editor_role
-
-    is_as_sent = submissions.all_changes(before.submissions, (_, was, now) => match (was, now) {
-      (none, some(added)) => added.constructor == tx.user_id
-      (some(earlier), some(later)) if later.version == earlier.version => later
-        == Submission { ..earlier, stage: later.stage, date: later.date, notes: later.notes }
-      (some(earlier), some(later)) =>
-        earlier.constructor == tx.user_id and later.is_revision_of(earlier)
-      (some(removed), none) =>
-        removed.constructor == tx.user_id or (is_editor and is_shut_out(tx, removed.constructor))
-      (none, none) => true
-    })
-
-    kept_as_sent = tx.keeps_rule("a submission stays as its constructor sent it", is_as_sent)
-    proved require kept_as_sent
-
-    are_sound = submissions.all_changes(before.submissions, (_, was, now) => {
-      row = now else return true
-      was?.version == row.version or row.puzzle.fault() is none
-    })
-
-    kept_sound = tx.keeps_rule("only a sound puzzle gets in", are_sound)
-    proved require kept_sound
-
-    is_size_unchanged = long_answer_size == before.long_answer_size
-    are_undecided = submissions.all_changes(before.submissions, (_, was, now) => {
-      was?.stage != Stage.accepted and (now is none or now?.stage == Stage.submitted)
-    })
-
-    kept_to_editors = tx.keeps_rule(
-      "only an editor makes decisions",
-      is_editor or (are_undecided and is_size_unchanged),
-    )
-    proved require kept_to_editors
-
-    stay_accepted = submissions.all_changes(before.submissions, (_, was, now) => {
-      was?.stage != Stage.accepted
-        or now?.stage == Stage.accepted
-        or (now?.stage == Stage.returned and was?.date is none)
-    })
-
-    kept_accepted =
-      tx.keeps_rule("an acceptance ends only by a return, with no date", stay_accepted)
-    proved require kept_accepted
-
-    stay_rejected = submissions.all_changes(before.submissions, (_, was, now) => {
-      was?.stage != Stage.rejected or now is none or now?.stage == Stage.rejected
-    })
-
-    kept_rejected = tx.keeps_rule("a rejection is never undone", stay_rejected)
-    proved require kept_rejected
-
-    are_notes_kept = submissions.all_changes(before.submissions, (_, was, now) => {
-      later = now else return true
-      earlier = was else return later.notes.is_empty()
-      later.notes == earlier.notes
-        or (is_editor and later.notes.first_items(earlier.notes.size) == earlier.notes)
-    })
-
-    kept_notes = tx.keeps_rule("only an editor adds a note, and it stays as it is", are_notes_kept)
-    proved require kept_notes
-
-    is_history_kept = submissions.all_changes(before.submissions, (_, was, now) => {
-      (old_date, new_date) = (was?.date, now?.date)
-      old_date == new_date
-        or ((not (old_date is some(ran) and ran <= today(tx)))
-          and (not (new_date is some(given) and given < today(tx))))
-    })
-
-    kept_history = tx.keeps_rule("what has run can't be changed or added to", is_history_kept)
-    proved require kept_history
-
-    are_dates_clear = submissions.all_changes(before.submissions, (id, was, now) => {
-      if now is some(row) and row.date is some(date) and was?.date != date {
-        after.clashes(id, row.puzzle, date).is_empty()
-      } else {
-        true
-      }
-    })
-
-    kept_dates_clear =
-      tx.keeps_rule("no puzzle is given a date on which it clashes", are_dates_clear)
-    proved require kept_dates_clear
-
-    is_size_clear = is_size_unchanged or after.upcoming_clashes(today(tx)) is none
-    kept_size_clear =
-      tx.keeps_rule("a new size leaves no upcoming puzzle with a clash", is_size_clear)
-    proved require kept_size_clear
-
-    are_editions_new = submissions.all_changes(before.submissions, (_, was, now) => {
-      sender = was?.constructor else now?.constructor else return true
-      was?.date == now?.date
-        or (after.edition(editors_audience) > before.edition(editors_audience)
-          and after.edition(sender) > before.edition(sender))
-    })
-
-    kept_editions_new = tx.keeps_rule("a change of date begins a new edition", are_editions_new)
-    proved require kept_editions_new
-
-    go_forward = editions.all_changes(
-      before.editions,
-      (_, was, now) => (now else 0) > (was else 0) or now == was,
-    )
-    kept_forward = tx.keeps_rule("an edition never comes back", go_forward)
-    proved require kept_forward
-
-    // The library ends a request whose token has ended, even one that's under way.
-    are_kept_out = submissions.all_changes(before.submissions, (_, was, now) => {
-      sender = was?.constructor else now?.constructor else return true
-      not is_shut_out(tx, sender) or submissions.count_by(it => it.unaccepted, sender) == 0
-    })
-
-    tx.guard_rule("someone who is shut out has only accepted puzzles", are_kept_out)
-
-    // This limits how much one account can send. A request may break it. Returns can take someone
-    // over the limit, so it only applies to a new puzzle.
-    within_quota = submissions.count_by(it => it.waiting, tx.user_id) <= max_waiting
-      or submissions.all_changes(before.submissions, (_, was, _) => was is not none)
-    tx.guard_rule(
-      "a constructor has a limited number of puzzles waiting",
-      within_quota,
-      message: "You have too many puzzles waiting. Withdraw one first.",
-    )
-
-    // Only the tests that break a rule on purpose skip this.
-    if not tx.skips_proof {
-      proved require adds_no_repeat(before, after, today(tx))
-    }
-  }
-}
-
-fn Submission.is_revision_of(self, earlier: Submission) -> Bool {
-  earlier.is_waiting()
-    and @version - 1 == earlier.version
-    and self == Submission { ..earlier, puzzle: @puzzle, version: @version, stage: :submitted }
-}
 
 // Whether the other submissions, and what counts as long, are as they were.
 spec fn State.differs_only_at(self, was: State, id: Text) -> Bool {
