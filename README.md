@@ -273,7 +273,6 @@ Only tested:
 - On the built server, the largest puzzles, five years of schedule, and clearing full memory of junk.
   slow/many_rejected.py, which is run by hand, shuts out someone with 32,000 rejected puzzles.
 
-To read the code, start at src/puzzle.stet for the grid checks, src/clashes.stet for the ninety-day
-rule, src/decisions.stet for an editor's answers, src/lists.stet for the lists, src/editions.stet for
-the schedule's cursors, src/accounts.stet for members, src/state.stet for the data, and src/rules.stet
-for the rules that every change follows.
+To read the code, start at src/puzzle.stet for the grid checks. src/routes/ reads requests and writes
+replies, and src/state/ has the data and every change to it. There, clashes.stet has the ninety-day
+rule, and rules.stet what every change follows.

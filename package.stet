@@ -8,6 +8,6 @@ limits src/main.stet
   may edit ($DATA or data) including $MORE_DATA
   nobody may use saved_state.Tx.skip_proof
   // Who counts as an editor is decided in one place.
-  only src/accounts may use members.set_role
+  only src/routes/accounts may use members.set_role
   // Nobody is shut out without their waiting puzzles going too.
-  only src/state may use members.disable
+  only src/state/state may use members.disable

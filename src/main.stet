@@ -1,4 +1,4 @@
-// The crossword desk's server. state.stet has the data, and the rules that every change follows.
+// The crossword desk's server. routes/ has its handlers, and state/ its data and rules.
 import cores
 import logging
 import settings
@@ -8,10 +8,10 @@ import server/config
 import server/http
 import server/members
 import server/saved_state
-import ./accounts
-import ./editing
-import ./state { database, editor_role }
-import ./submissions
+import ./routes/accounts
+import ./routes/editing
+import ./routes/submissions
+import ./state/state { database, editor_role }
 
 fn add_routes(edit router: http.Router<Text>) {
   accounts.add_routes(edit router)

@@ -5,11 +5,11 @@ import time { Date }
 import server/http { Created, Reply, Request, Response, SignedIn }
 import server/rules
 import server/verbs { Verbs }
-import ./clues { Clues }
-import ./entries { Direction, entries_of }
-import ./grid { Grid, Rows }
-import ./puzzle { Puzzle, Title }
-import ./state { database, Note, State, Status, Summary, Version, viewer_for }
+import ../clues { Clues }
+import ../entries { Direction, entries_of }
+import ../grid { Grid, Rows }
+import ../puzzle { Puzzle, Title }
+import ../state/state { database, Note, State, Status, Summary, Version, viewer_for }
 
 pub fn add_routes(edit router: http.Router<Text>) {
   router.with(http.Options { max_body: 256 << 10 }, group => {

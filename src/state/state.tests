@@ -1,6 +1,6 @@
 // These tests break each rule in rules.stet on purpose. The routes never do, so nothing else
 // would notice if a rule were weakened or removed.
-import ./samples
+import ../samples
 
 fn sent_by(constructor: Str) -> Submission {
   Submission {

@@ -9,7 +9,7 @@ import server/members { Member, Members }
 import server/rules
 import server/saved_state { Tx }
 import server/verbs { Verbs }
-import ./state { chief_role, constructor_role, database, editor_role }
+import ../state/state { chief_role, constructor_role, database, editor_role }
 
 pub fn add_routes(edit router: http.Router<Text>) {
   router.write("POST /logout", log_out)

@@ -4,7 +4,7 @@ import json { Json }
 import time { Date }
 import server/http { Request, Response, Staff }
 import server/verbs { Verbs }
-import ./state { AnswerSize, Clash, Clashing, NoteText, State, Version, database }
+import ../state/state { AnswerSize, Clash, Clashing, NoteText, State, Version, database }
 
 pub fn add_routes(edit router: http.Router<Text>) {
   router.write("POST /puzzles/:id/accept", accept)

@@ -8,9 +8,9 @@ import server/http
 import server/members { Member, Permission }
 import server/saved_state { Tx }
 import server/store
-import ./answers { answers_of, has_answer, has_answer_twice }
-import ./grid { Grid }
-import ./puzzle { Puzzle }
+import ../answers { answers_of, has_answer, has_answer_twice }
+import ../grid { Grid }
+import ../puzzle { Puzzle }
 
 pub type Stage = submitted | returned | rejected | accepted
 

@@ -4,7 +4,7 @@ import server/scenarios {
   Checkpoint, Reply, TestClient, anonymous, as_user, checkpoint, day, kill, minute, move_clock,
   power_loss, start, wait, write,
 }
-import ./scenes {
+import ../scenes {
   new_editor, logged_in, outcome, put_password, sign_up, submit_ring, try_login, with_server,
 }
 
