@@ -147,3 +147,13 @@ test "a note or a revision that can't be read gets 400, whatever puzzle it's for
     }
   })
 }
+
+test "an editor is told that only its constructor may revise or withdraw a puzzle" with scenarios {
+  with_server(() => {
+    (id, eve) = (submit_ring(sign_up("ann"), "Ring").text_at("id"), new_editor("eve"))
+    expect put_puzzle(eve, id, samples.bat()).text_at("message")
+      == "only its constructor may revise a puzzle"
+    expect eve.delete("/puzzles/{id}").text_at("message")
+      == "only its constructor may withdraw a puzzle"
+  })
+}

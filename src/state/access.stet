@@ -44,3 +44,14 @@ pub fn State.submission(self, viewer: Viewer, id: Str) -> Submission {
   if not viewer.may_see(found) { fail error.not_found() }
   found
 }
+
+// Returns a submission that the writer sent. An editor, who can see anyone's, is told that they may
+// not `verb` someone else's.
+fn State.own_submission(self, tx: Tx, id: Str, verb: Literal) -> Submission {
+  found = @submission(writer_for(tx), id)
+  if found.constructor != tx.user_id {
+    fail error.forbidden("only its constructor may {verb} a puzzle")
+  }
+
+  found
+}
