@@ -1,4 +1,5 @@
-// Members: their tokens and passwords, who is an editor, and who is shut out.
+// The routes for members: joining, their tokens and passwords, who is an editor, and who is shut
+// out. It also installs the chief, as the server starts.
 import error
 import json { Json }
 import settings

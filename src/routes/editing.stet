@@ -1,4 +1,4 @@
-// The routes that only editors may use.
+// An editor's routes: deciding on puzzles, giving them dates, and saying which answers are long.
 import error
 import json { Json }
 import time { Date }
@@ -10,8 +10,8 @@ pub fn add_routes(edit router: http.Router<Text>) {
   router.write("POST /puzzles/:id/accept", accept)
   router.write("POST /puzzles/:id/reject", reject)
   router.write("POST /puzzles/:id/return", send_back)
-  router.write("PUT /puzzles/:id/date", schedule)
-  router.write("DELETE /puzzles/:id/date", unschedule)
+  router.write("PUT /puzzles/:id/date", give_date)
+  router.write("DELETE /puzzles/:id/date", remove_date)
   router.write("POST /puzzles/:id/swap", swap_dates)
   router.read("GET /long-answers", show_long_answers)
 
@@ -57,11 +57,11 @@ fn send_back(caller: Staff<Text>, request: Request, id: Str, seen: Seen, new: Ne
 
 data NewDate is Json { date: Date }
 
-fn schedule(caller: Staff<Text>, request: Request, id: Str, new: NewDate) -> Response {
+fn give_date(caller: Staff<Text>, request: Request, id: Str, new: NewDate) -> Response {
   set_date(caller, request, id, new.date)
 }
 
-fn unschedule(caller: Staff<Text>, request: Request, id: Str) -> Response {
+fn remove_date(caller: Staff<Text>, request: Request, id: Str) -> Response {
   set_date(caller, request, id, none)
 }
 

@@ -1,4 +1,5 @@
-// The routes for sending puzzles in, reading them and withdrawing them.
+// The routes for sending puzzles in, revising and withdrawing them, and for reading one, a list of
+// them or the schedule.
 import error
 import json { Json }
 import time { Date }

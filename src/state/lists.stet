@@ -1,5 +1,6 @@
-// The lists of puzzles. Each chooses a walk over the rows, and the store cuts that into pages. A
-// proof can't see how it does, so the claims say that the walk misses no puzzle.
+// The list of puzzles, and what it shares with the schedule's. A list chooses a walk over the rows,
+// and the store cuts that into pages. A proof can't see how it does, so the claims say that the
+// walk misses no puzzle.
 part of state
 
 // What a list shows of a submission.
@@ -100,46 +101,6 @@ pub fn State.list(
   }
 
   @page_of(@submissions.all(), viewer, filter, cursor, limit)
-}
-
-// One page of the scheduled puzzles that the viewer may see, in order of date. A constructor's walk
-// has only their own, so the time that it takes doesn't count other people's.
-fn State.schedule(
-  self,
-  viewer: Viewer,
-  first: Date,
-  cursor: Str,
-  limit: Int,
-) -> store.Page<Summary> {
-  spec from_first = Filter { status: :scheduled, first_day: first.day_number() }
-  claim @all_belong(result.items, viewer, from_first)
-  claim is_page_for(result, viewer, from_first, cursor, limit)
-
-  first_day: Int = first.day_number()
-  filter = Filter { status: :scheduled, first_day }
-  if not viewer.is_editor {
-    return @page_of(@own_dated_from(viewer.id, first_day), viewer, filter, cursor, limit)
-  }
-
-  @page_of(@submissions.all_by(it => it.day).from(first_day), viewer, filter, cursor, limit)
-}
-
-// This is apart from `schedule` because its proof is slow.
-fn State.own_dated_from(
-  self,
-  constructor: Text,
-  first_day: Int,
-) -> store.Iter<Text, Submission, store.InMemory, store.ByIndex<(Text, Int)>> {
-  claim every id: Text {
-    if @submissions.row(id) is some(row)
-        and row.constructor == constructor
-        and row.date is some(date)
-        and date.day_number() >= first_day {
-      result.plan.rows.get(id) == row
-    }
-  }
-
-  @submissions.all_by(it => it.own_day).under(constructor).from((constructor, first_day))
 }
 
 // Whether `page` is what `page_of` returned for just these arguments.

@@ -1,5 +1,6 @@
 // The stored data. rules.stet says what every change to it follows, and access.stet who may see it.
-part access, clashes, decisions, editions, lists, rules, schedule, shut_out, submissions
+part access, clashes, dates, decisions, editions, lists, long_answers, rules, schedule_pages
+part shut_out, submissions
 
 import error
 import json { Json }

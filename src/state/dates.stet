@@ -1,4 +1,4 @@
-// Giving puzzles their publication dates, and saying which answers count as long.
+// Giving puzzles their publication dates, and swapping those.
 part of state
 
 // A puzzle runs at the start of its date in UTC.
@@ -142,32 +142,4 @@ spec fn State.can_trade(self, id: Text, other_id: Text, last_run: Date) -> Bool 
 fn State.refuse_if_clashing(self, id: Text, puzzle: Puzzle, date: Date?) {
   clashes = @clashes(id, puzzle, date else return)
   if not clashes.is_empty() { fail Clashing { puzzle: id, clashes } }
-}
-
-// It's refused just when a puzzle that hasn't run yet would then have a clash.
-pub fn State.set_long_answer_size(edit self, tx: Tx, size: AnswerSize) {
-  claim if succeeds {
-    @long_answer_size == size
-  } else {
-    @long_answer_size == old @long_answer_size
-  }
-
-  claim identical(@submissions, old @submissions)
-
-  claim if tx.role >= editor_role {
-    succeeds == every id: Text {
-      not State { ..old self, long_answer_size: size }.has_upcoming_clash(id, today(tx))
-    }
-  }
-
-  claim if tx.role >= editor_role {
-    succeeds
-      or (fails Clashing(refusal)
-        and State { ..old self, long_answer_size: size }.is_upcoming_refusal(refusal, today(tx)))
-  }
-
-  permit_editor(tx)
-  proposed = State { ..copy self, long_answer_size: size }
-  if proposed.upcoming_clashes(today(tx)) is some(found) { fail found }
-  @long_answer_size = size
 }
