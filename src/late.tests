@@ -137,3 +137,16 @@ test "nor is a large or chunked puzzle taken from a token that has ended" with s
     for route in routes { expect finish(route, rest).status() == 401 }
   })
 }
+
+// A new route that takes more needs `sign_in.add_large_write`, and a place in the test above.
+test "only sending and revising a puzzle take a body over the server's own limit" with scenarios {
+  with_server(() => {
+    (chief, body) = (logged_in("chief"), " ".repeat(64 * 1024 + 1))
+    large = served_routes().filter(((method, pattern)) => {
+      chief.call(method, fill_in_path(pattern, ["any"])[0], body).status() != 413
+    })
+
+    expect large.map(((method, pattern)) => "{method} {pattern}")
+      == ["POST /puzzles", "PUT /puzzles/:id"]
+  })
+}

@@ -3,14 +3,13 @@ import cores
 import logging
 import settings
 import system
-import server/auth
 import server/config
 import server/http
-import server/members
 import server/saved_state
 import ./routes/accounts
 import ./routes/editing
 import ./routes/submissions
+import ./sign_in
 import ./state/state { database, editor_role }
 
 fn add_routes(edit router: http.Router<Text>) {
@@ -20,19 +19,15 @@ fn add_routes(edit router: http.Router<Text>) {
   router.health("/healthz", () => true)
 }
 
-// A caller may lose their token or role while they hold back a body, so nobody is let in until it
-// has arrived. On `:down`, the server reads the body and asks again.
-fn sign_in(request: http.SignInRequest) -> auth.SignIn<Text> {
-  caller = members.identify_caller(request, database.members())
-  if caller is :known(_) and request.with_body() is none { return :down }
-  caller
-}
-
 fn main() {
   system.private_file_modes()  // so that this machine's other users can't read what it saves
   host = settings.host("HOST") else "127.0.0.1"
   port = settings.port("PORT") else 8080
-  http_config = http.Config { max_body: 65_536, staff_role: editor_role, logged_params: ["id"] }
+  http_config = http.Config {
+    max_body: sign_in.usual_max_body,
+    staff_role: editor_role,
+    logged_params: ["id"],
+  }
 
   // Check the settings first, since opening the data may upgrade it, and that can't be undone.
   http_config.validate(host)
@@ -48,7 +43,7 @@ fn main() {
         host,
         port,
         http_config,
-        sign_in,
+        sign_in.identify,
         http.coded_errors,
         add_routes,
         store: database.upkeep(),

@@ -1,23 +1,19 @@
 // The routes for sending puzzles in, revising and withdrawing them, and for reading one, a list of
 // them or the schedule.
-import error
 import json { Json }
 import time { Date }
 import server/http { Created, Reply, Request, Response, SignedIn }
-import server/rules
 import server/verbs { Verbs }
 import ../clues { Clues }
 import ../entries { Direction, entries_of }
 import ../grid { Grid, Rows }
 import ../puzzle { Puzzle, Title }
+import ../sign_in
 import ../state/state { database, Note, State, Status, Summary, Version, viewer_for }
 
 pub fn add_routes(edit router: http.Router<Text>) {
-  router.with(http.Options { max_body: 256 << 10 }, group => {
-    group.write("POST /puzzles", submit)
-    group.write("PUT /puzzles/:id", revise)
-  })
-
+  sign_in.add_large_write(edit router, "POST /puzzles", submit)
+  sign_in.add_large_write(edit router, "PUT /puzzles/:id", revise)
   router.read("GET /puzzles", list)
   router.read("GET /puzzles/:id", show)
   router.write("DELETE /puzzles/:id", withdraw)
@@ -30,14 +26,6 @@ fn NewPuzzle.puzzle(self) -> Puzzle {
   Puzzle { title: @title, grid: Grid { rows: @grid }, clues: @clues }
 }
 
-// `sign_in` can't wait for the body of a route that raises `max_body`. The store notices a token
-// that was ended meanwhile, but not one that ran out of time.
-fn refuse_if_expired(caller: SignedIn<Text>) {
-  if not database.members().list_sessions(rules.caller(caller)).any(session => session.is_current) {
-    fail error.new(401, "the session has ended", code: "bad_key")
-  }
-}
-
 data Receipt is Json { id: Text }
 
 fn submit(caller: SignedIn<Text>, request: Request, new: NewPuzzle) -> Response {
@@ -45,7 +33,6 @@ fn submit(caller: SignedIn<Text>, request: Request, new: NewPuzzle) -> Response 
     puzzle.title == new.title and puzzle.grid.rows == new.grid and puzzle.clues == new.clues
   }
 
-  refuse_if_expired(caller)
   sent = new.puzzle()
   database.write(request, caller, (state, tx) => {
     Created(Receipt { id: state.submit(edit tx, sent) }).respond()
@@ -62,7 +49,6 @@ fn revise(caller: SignedIn<Text>, request: Request, id: Str, new: NewPuzzle) -> 
       and puzzle.clues == new.clues
   }
 
-  refuse_if_expired(caller)
   sent = new.puzzle()
   database.write(request, caller, (state, tx) => {
     http.json_of(200, Revised { version: state.revise(tx, id, sent) })
