@@ -111,6 +111,8 @@ spec fn State.is_swap_refusal(self, refusal: Clashing, id: Text, partner_id: Tex
 // doesn't count against it.
 fn State.clashes(self, id: Text, puzzle: Puzzle, date: Date) -> List<Clash> {
   claim @are_all_clashes(result, id, puzzle, date)
+
+  // This follows from the claim above, but without it the prover can't show `keep_dates_clear`.
   claim every clash in result {
     @would_clash(id, puzzle.grid, date, clash.answer, clash.puzzle)
   }

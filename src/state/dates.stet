@@ -88,6 +88,7 @@ pub fn State.swap_dates(edit self, tx: Tx, id: Text, other_id: Text) {
     }
   }
 
+  // `State.rules` says this of every change, and its proof for a swap rests on this claim.
   claim adds_no_repeat(old self, self, today(tx))
 
   // An editor can make any swap that's open to them, unless it clashes. Then the refusal names each
