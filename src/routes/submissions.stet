@@ -1,5 +1,6 @@
 // The routes for sending puzzles in, revising and withdrawing them, and for reading one, a list of
 // them or the schedule.
+import format { Flat }
 import json { Json }
 import time { Date }
 import server/http { Created, Reply, Request, Response, SignedIn }
@@ -63,46 +64,52 @@ fn withdraw(caller: SignedIn<Text>, request: Request, id: Str) -> Response {
 }
 
 type PageSize = Int where 1 <= it <= 200
-data Wanted is http.Query { status: Status?, cursor: Text = "", limit: PageSize = 50 }
+
+// Both lists take these. As a parameter of its own, it would change which bad field a 400 names.
+data Paging is http.Query { cursor: Text = "", limit: PageSize = 50 }
 
 data Listing { puzzles: List<Summary>, next: Text? }
 Listing is Json { writes_null = true }
+
+data Wanted is http.Query { status: Status?, paging: Flat<Paging> }
 
 fn list(caller: SignedIn<Text>, request: Request, wanted: Wanted) -> Listing {
   claim if succeeds {
     any State.list(_, viewer, status, cursor, limit) returned page {
       viewer == viewer_for(caller)
         and status == wanted.status
-        and cursor == wanted.cursor
-        and limit == wanted.limit
+        and cursor == wanted.paging.value.cursor
+        and limit == wanted.paging.value.limit
         and result.puzzles == page.items
         and result.next == page.next
     }
   }
 
+  Paging { cursor, limit } = wanted.paging.value
   database.read(request, state => {
-    page = state.list(viewer_for(caller), wanted.status, wanted.cursor, wanted.limit)
+    page = state.list(viewer_for(caller), wanted.status, cursor, limit)
     Listing { puzzles: page.items, next: page.next }
   })
 }
 
-data Period is http.Query { from: Date?, cursor: Text = "", limit: PageSize = 50 }
+data Period is http.Query { from: Date?, paging: Flat<Paging> }
 
 fn show_schedule(caller: SignedIn<Text>, request: Request, period: Period) -> Listing {
   claim if succeeds {
     any State.read_schedule(_, viewer, from, _, cursor, limit) returned page {
       viewer == viewer_for(caller)
         and from == period.from
-        and cursor == period.cursor
-        and limit == period.limit
+        and cursor == period.paging.value.cursor
+        and limit == period.paging.value.limit
         and result.puzzles == page.items
         and result.next == page.next
     }
   }
 
   today = time.date(Clock.now())
+  Paging { cursor, limit } = period.paging.value
   database.read(request, state => {
-    page = state.read_schedule(viewer_for(caller), period.from, today, period.cursor, period.limit)
+    page = state.read_schedule(viewer_for(caller), period.from, today, cursor, limit)
     Listing { puzzles: page.items, next: page.next }
   })
 }

@@ -53,7 +53,7 @@ pub fn State.reject(edit self, tx: Tx, id: Text, version: Version, text: NoteTex
   found.refuse_if_rejected()
   found.refuse_unless_at(version)
   found.stage = :rejected
-  found.notes.push(Note { decision: :rejected, version, text, editor: writer_name(tx), at: tx.now })
+  found.notes.push(new_note(tx, :rejected, version, text))
   @submissions.put(id, found)
 }
 
@@ -88,8 +88,12 @@ pub fn State.send_back(edit self, tx: Tx, id: Text, version: Version, text: Note
 
   found.refuse_unless_at(version)
   found.stage = :returned
-  found.notes.push(Note { decision: :returned, version, text, editor: writer_name(tx), at: tx.now })
+  found.notes.push(new_note(tx, :returned, version, text))
   @submissions.put(id, found)
+}
+
+fn new_note(tx: Tx, decision: Decision, version: Version, text: NoteText) -> Note {
+  Note { decision, version, text, editor: writer_name(tx), at: tx.now }
 }
 
 // Whether it has the notes of `was`, and then this one, about that version and by this writer.
