@@ -251,23 +251,23 @@ Only tested:
 - That each route which changes a puzzle calls its function just once, does nothing else, and sends
   back the outcome.
 - That the routes which withdraw, schedule and set `min_letters` pass on what was asked, and that the
-  schedule starts today if there's no `from`. src/model.tests compares the routes that change puzzles,
+  schedule starts today if there's no `from`. src/scenes/model.tests compares the routes that change puzzles,
   and every page of every list, with a plain list of puzzles.
 - Signing in, logging out everywhere, changing a password, replacing a chief, when a token ends, and
   who is on the list of editors. So is that appointing, dismissing, shutting out and letting in find
-  their member and take effect. src/members_model.tests compares those, and every token ever given
+  their member and take effect. src/scenes/members_model.tests compares those, and every token ever given
   out, with a plain list of members.
 - That no reply to another constructor, down to a list's `next`, depends on someone's waiting or
   scheduled puzzle, or on a return or a rejection and its note. Two small leaks are known. Someone
   who already has a hidden puzzle's id can tell that it still exists, since its 404 is slightly
   slower. And a new id shows how many others were made in the same millisecond.
 - That a request which finishes arriving after its token has ended, or its sender has been dismissed,
-  shows nothing that they may no longer see. src/late.tests tries every route that reads, and some
+  shows nothing that they may no longer see. src/scenes/late.tests tries every route that reads, and some
   that write.
 - Editors acting at once, a revision during an accept, puzzles sent or returned during a shut-out, a
   login during a change of password, crashes and full disks.
 - That no single reply or crash shows half of a swap, and that a retry doesn't swap the two back.
-- That the pages of a schedule belong together. src/model.tests follows a cursor across every step.
+- That the pages of a schedule belong together. src/scenes/model.tests follows a cursor across every step.
 - That a start fails if it leaves nobody with its `CHIEF_NAME`, and warns if anyone may join.
 - Upgrading a puzzle that was saved before there were versions.
 - On the built server, the largest puzzles, five years of schedule, and clearing full memory of junk.

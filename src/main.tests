@@ -5,7 +5,7 @@ import server/scenarios { Reply, TestClient, anonymous, as_user }
 import server/two_worlds
 import ./puzzle { Puzzle }
 import ./samples
-import ./scenes {
+import ./scenes/helpers {
   logged_in, post_note, post_swap, put_date, put_password, put_puzzle, sign_up, submit_grid,
   submit_ring, with_server,
 }

@@ -4,9 +4,9 @@
 import json
 import time
 import server/scenarios { Reply, TestClient, day, move_clock, power_loss, start }
-import ./puzzle { Puzzle }
-import ./samples
-import ./scenes {
+import ../puzzle { Puzzle }
+import ../samples
+import ./helpers {
   logged_in, new_editor, notes_on, outcome, post_note, post_swap, put_date, put_puzzle, sign_up,
   submit_grid, with_server,
 }

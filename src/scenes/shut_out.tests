@@ -1,7 +1,7 @@
 // Shutting a constructor out, and letting them back in.
 import tasks
 import server/scenarios { anonymous, power_loss, start }
-import ../scenes {
+import ./helpers {
   logged_in, new_editor, notes_on, outcome, post_note, put_date, sign_up, standing, submit_ring,
   try_login, with_server,
 }

@@ -1,7 +1,7 @@
 // Swapping two puzzles' dates.
 import tasks
 import server/scenarios { TestClient, anonymous, kill, start }
-import ./scenes {
+import ./helpers {
   accepted, logged_in, new_editor, notes_on, outcome, post_note, post_swap, put_date, set_clock,
   sign_up, standing, submit_ring, with_server,
 }

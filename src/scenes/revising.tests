@@ -1,9 +1,9 @@
 // Revising a puzzle, and the version that an editor names.
 import tasks
 import server/scenarios { power_loss, start }
-import ./puzzle { Puzzle }
-import ./samples
-import ./scenes {
+import ../puzzle { Puzzle }
+import ../samples
+import ./helpers {
   new_editor, notes_on, outcome, post_note, put_date, put_puzzle, puzzle_json, sign_up, standing,
   submit_ring, with_server,
 }

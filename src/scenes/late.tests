@@ -1,8 +1,8 @@
 // Requests that finish arriving after their sender has lost a right.
 import server/scenarios { Reply, TestClient, day, fill_in_path, move_clock, served_routes, write }
-import ./puzzle { Puzzle }
-import ./samples
-import ./scenes {
+import ../puzzle { Puzzle }
+import ../samples
+import ./helpers {
   accepted, logged_in, new_editor, put_date, put_password, put_puzzle, puzzle_json, sign_up,
   submit_grid, submit_ring, with_server,
 }

@@ -1,7 +1,8 @@
+import json
 import tasks
 import server/scenarios { TestClient, anonymous, stored_rows }
 import ../samples
-import ../scenes {
+import ./helpers {
   accepted, new_editor, outcome, put_date, send, sign_up, submit_grid, submit_ring, with_server,
 }
 

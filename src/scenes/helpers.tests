@@ -2,11 +2,11 @@
 import json
 import time
 import server/scenarios { Reply, TestClient, anonymous, as_user, checkpoint, move_clock, start }
-import ./clues { Clue }
-import ./grid { Rows }
-import ./main
-import ./puzzle { Puzzle }
-import ./samples
+import ../clues { Clue }
+import ../grid { Rows }
+import ../main
+import ../puzzle { Puzzle }
+import ../samples
 
 pub fn with_server(scenario: fn()) {
   scenarios.run(

@@ -2,7 +2,7 @@
 // token that was ever given out, and compares the editors and the puzzles. The model is written
 // from NOTES.md and README.md, and shares none of the server's code.
 import server/scenarios { TestClient, as_user, power_loss, start }
-import ./scenes {
+import ./helpers {
   editors_seen_by, logged_in, put_password, sign_up, start_with_chief, submit_ring, try_login,
   with_server,
 }

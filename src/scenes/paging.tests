@@ -1,6 +1,6 @@
 // Reading the schedule in pages while it changes.
 import server/scenarios { Reply, TestClient, kill, start }
-import ./scenes {
+import ./helpers {
   logged_in, new_editor, outcome, post_swap, put_date, set_clock, sign_up, submit_ring, with_server,
 }
 

@@ -2,7 +2,7 @@
 import tasks
 import server/scenarios { hour, move_clock }
 import ../samples
-import ../scenes {
+import ./helpers {
   accepted, logged_in, new_editor, notes_on, outcome, post_note, put_date, put_password, put_puzzle,
   sign_up, standing, submit_ring, with_server,
 }

@@ -1,7 +1,7 @@
 // The names that may join.
 import json
 import server/scenarios { Reply, anonymous, start }
-import ./scenes {
+import ./helpers {
   logged_in, outcome, sign_up, start_with_chief, submit_ring, try_login, with_server,
 }
 

@@ -2,12 +2,12 @@
 import server/members
 import server/saved_state
 import server/scenarios { DiskFault, checkpoint, send_sigterm, set_disk_fault }
-import ./main
-import ./scenes {
+import ../main
+import ./helpers {
   editors_seen_by, logged_in, new_editor, sign_up, start_with_chief, submit_ring, try_login,
   with_server,
 }
-import ./state/state { chief_role, database }
+import ../state/state { chief_role, database }
 
 test "a new chief replaces the old one, and a name that's taken changes nothing" with scenarios {
   with_server(() => {

@@ -1,6 +1,7 @@
+import json
 import tasks
 import server/scenarios { Reply, TestClient, day, kill, move_clock, start }
-import ../scenes { accepted, put_date, new_editor, set_clock, sign_up, submit_ring, with_server }
+import ./helpers { accepted, put_date, new_editor, set_clock, sign_up, submit_ring, with_server }
 
 test "an editor accepts a puzzle, and its constructor can't" with scenarios {
   with_server(() => {
