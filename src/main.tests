@@ -4,10 +4,10 @@ import server/request_search
 import server/scenarios { Reply, TestClient, anonymous, as_user }
 import server/two_worlds
 import ./puzzle { Puzzle }
-import ./samples
+import ./samples { ring_rows }
 import ./scenes/helpers {
-  logged_in, post_note, post_swap, put_date, put_password, put_puzzle, sign_up, submit_grid,
-  submit_ring, with_server,
+  accept, accepted, logged_in, post_note, post_swap, put_date, put_password, put_puzzle, scheduled,
+  sign_up, submit_grid, submit_ring, with_server,
 }
 
 test "the health check needs no token" with scenarios {
@@ -29,11 +29,8 @@ fn set_up_customer(name: Str) -> Customer {
   expect put_puzzle(constructor, waiting, revision).status() == 200
   rejected = submit_ring(constructor, "Rejected, by {name}").text_at("id")
   expect post_note(chief, rejected, "reject", "Not this time, {name}").status() == 204
-  id = submit_ring(constructor, "Accepted, by {name}").text_at("id")
-  expect chief.post("/puzzles/{id}/accept", "").status() == 204
-  expect put_date(chief, id, "2027-06-01").status() == 204
-  reserve = submit_ring(constructor, "In reserve, by {name}").text_at("id")
-  expect chief.post("/puzzles/{reserve}/accept", "").status() == 204
+  id = scheduled(chief, "Accepted, by {name}", ring_rows, "2027-06-01", by: constructor)
+  reserve = accepted(chief, "In reserve, by {name}", ring_rows, by: constructor)
   expect post_swap(chief, id, reserve).status() == 204
   Customer {
     people: [constructor],
@@ -75,15 +72,6 @@ test "no other constructor can tell that Ann's puzzle has a note" with scenarios
   })
 }
 
-// Returns the reply to the submission.
-fn submit_and_schedule(constructor: TestClient, chief: TestClient, row: Str, date: Str) -> Reply {
-  reply = submit_grid(constructor, "For {date}", [row])
-  id = reply.text_at("id")
-  expect chief.post("/puzzles/{id}/accept", "").status() == 204
-  expect put_date(chief, id, date).status() == 204
-  reply
-}
-
 // Reads each list one puzzle at a time, so that every cursor is sent and then used.
 fn read_every_page(client: TestClient) {
   lists = ["/schedule?", "/schedule?from=2027-06-02&", "/puzzles?", "/puzzles?status=scheduled&"]
@@ -102,12 +90,13 @@ test "no other constructor can tell that Ann has a puzzle on the schedule" with 
   date = each("2027-03-01", "2027-06-01", "2027-06-15", "2027-08-01")
   two_worlds.run(with_server, worlds => {
     (ann, bo, chief) = (sign_up("ann"), set_up_customer("bo").people[0], logged_in("chief"))
-    _ = submit_and_schedule(bo, chief, "ELEPHANT", "2027-07-01")
-    _ = worlds.secretly(
-      owner: ann,
-      outsiders: [bo, anonymous()],
-      () => submit_and_schedule(ann, chief, "EIGHTEEN", date),
-    )
+    _ = scheduled(chief, "For 2027-07-01", ["ELEPHANT"], "2027-07-01", by: bo)
+    _ = worlds.secretly(owner: ann, outsiders: [bo, anonymous()], () => {
+      receipt = submit_grid(ann, "For {date}", ["EIGHTEEN"])
+      accept(chief, receipt.text_at("id"))
+      expect put_date(chief, receipt.text_at("id"), date).status() == 204
+      receipt
+    })
 
     _ = submit_grid(bo, "Same answer", ["EIGHTEEN"])
     read_every_page(bo)

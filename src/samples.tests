@@ -11,5 +11,7 @@ pub fn with_grid(rows: Rows) -> Puzzle {
   Puzzle { title: "Sample", grid: Grid { rows }, clues: numbered }
 }
 
-pub fn ring() -> Puzzle { with_grid(["CAT", "O#O", "WAY"]) }
+pub const ring_rows: Rows = ["CAT", "O#O", "WAY"]
+
+pub fn ring() -> Puzzle { with_grid(ring_rows) }
 pub fn bat() -> Puzzle { Puzzle { ..with_grid(["BAT", "O#O", "WAY"]), title: "Bat" } }

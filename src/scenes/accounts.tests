@@ -5,7 +5,7 @@ import server/scenarios {
   power_loss, start, wait, write,
 }
 import ./helpers {
-  new_editor, logged_in, outcome, put_password, sign_up, submit_ring, try_login, with_server,
+  logged_in, new_editor, outcome, put_password, sign_up, submit_ring, try_login, with_server,
 }
 
 test "an editor sees every submission, until they're dismissed" with scenarios {

@@ -1,10 +1,10 @@
 // Rejecting a puzzle, and returning it to be revised.
 import tasks
 import server/scenarios { hour, move_clock }
-import ../samples
+import ../samples { ring_rows }
 import ./helpers {
-  accepted, logged_in, new_editor, notes_on, outcome, post_note, put_date, put_password, put_puzzle,
-  sign_up, standing, submit_ring, with_server,
+  accept, accepted, logged_in, new_editor, notes_on, outcome, post_accept, post_note, put_date,
+  put_password, put_puzzle, scheduled, sign_up, standing, submit_ring, with_server,
 }
 
 test "an editor rejects a puzzle with a note, and then it can only be withdrawn" with scenarios {
@@ -31,7 +31,7 @@ test "an editor rejects a puzzle with a note, and then it can only be withdrawn"
 
     expect bob.get("/puzzles/{id}").status() == 404
     for query in ["", "?version=2"] {
-      expect outcome(eve.post("/puzzles/{id}/accept{query}", "")) == "409 already_rejected"
+      expect outcome(post_accept(eve, id, query)) == "409 already_rejected"
       for verb in ["reject", "return"] {
         expect outcome(post_note(eve, id, "{verb}{query}", "No")) == "409 already_rejected"
       }
@@ -87,7 +87,7 @@ test "an accepted puzzle that clashes is returned and refilled, and its new answ
     expect outcome(put_date(eve, b, "2040-02-01")) == "409 not_accepted"
 
     expect put_puzzle(eve, b, samples.with_grid(["WORDSMITHS"])).status() == 200
-    expect eve.post("/puzzles/{b}/accept?version=2", "").status() == 204
+    accept(eve, b, "?version=2")
     expect put_date(eve, b, "2040-02-01").status() == 204
     refused = put_date(eve, c, "2040-05-01")
     expect outcome(refused) == "409 clash" and refused.text_at("clashes.0.puzzle") == b
@@ -119,8 +119,7 @@ test "returned puzzles count toward the quota and rejected ones don't, and it st
     with scenarios {
   with_server(() => {
     (ann, eve) = (sign_up("ann"), new_editor("eve"))
-    taken = List.filled_by(2, _ => submit_ring(ann, "Taken").text_at("id"))
-    for id in taken { expect eve.post("/puzzles/{id}/accept", "").status() == 204 }
+    taken = List.filled_by(2, _ => accepted(eve, "Taken", ring_rows, by: ann))
     ids = List.filled_by(100, _ => submit_ring(ann, "Ring").text_at("id"))
     for id in taken {
       expect post_note(eve, id, "return", "Refill it").status() == 204
@@ -143,9 +142,7 @@ test "an editor who is over the quota can still do everything else" with scenari
     for _ in 0..100 { expect submit_ring(eve, "Ring").status() == 201 }
     expect post_note(eve, taken, "return", "Refill it").status() == 204
 
-    id = submit_ring(ann, "Ring").text_at("id")
-    expect eve.post("/puzzles/{id}/accept", "").status() == 204
-    expect put_date(eve, id, "2040-01-01").status() == 204
+    _ = scheduled(eve, "Ring", ring_rows, "2040-01-01", by: ann)
     expect eve.put("/shut-out/ann", "").status() == 204
     expect put_password(eve, "eve password", "eve password").status() == 200
     for path in ["/logout", "/logout-all"] {

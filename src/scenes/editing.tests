@@ -1,18 +1,22 @@
 import json
 import tasks
 import server/scenarios { Reply, TestClient, day, kill, move_clock, start }
-import ./helpers { accepted, put_date, new_editor, set_clock, sign_up, submit_ring, with_server }
+import ../samples { ring_rows }
+import ./helpers {
+  accept, accepted, new_editor, post_accept, put_date, scheduled, set_clock, sign_up, submit_ring,
+  with_server,
+}
 
 test "an editor accepts a puzzle, and its constructor can't" with scenarios {
   with_server(() => {
     (ann, eve) = (sign_up("ann"), new_editor("eve"))
     id = submit_ring(ann, "Ring").text_at("id")
-    expect ann.post("/puzzles/{id}/accept", "").status() == 403
+    expect post_accept(ann, id).status() == 403
     expect ann.get("/puzzles/{id}").text_at("status") == "submitted"
 
-    for _ in 0..2 { expect eve.post("/puzzles/{id}/accept", "").status() == 204 }
+    for _ in 0..2 { accept(eve, id) }
     expect ann.get("/puzzles/{id}").text_at("status") == "accepted"
-    expect eve.post("/puzzles/nothing/accept", "").status() == 404
+    expect post_accept(eve, "nothing").status() == 404
   })
 }
 
@@ -21,7 +25,7 @@ test "a list can be narrowed to one status" with scenarios {
     (ann, bo, eve) = (sign_up("ann"), sign_up("bo"), new_editor("eve"))
     (taken, waiting) =
       (submit_ring(ann, "One").text_at("id"), submit_ring(ann, "Two").text_at("id"))
-    _ = eve.post("/puzzles/{taken}/accept", "")
+    accept(eve, taken)
     for (status, id) in [("accepted", taken), ("submitted", waiting)] {
       for client in [ann, eve] {
         listed = client.get("/puzzles?status={status}")
@@ -38,7 +42,7 @@ test "an editor gives an accepted puzzle a date, moves it and takes it off again
     (ann, eve) = (sign_up("ann"), new_editor("eve"))
     id = submit_ring(ann, "Ring").text_at("id")
     expect put_date(eve, id, "2027-04-01").text_at("error") == "not_accepted"
-    _ = eve.post("/puzzles/{id}/accept", "")
+    accept(eve, id)
     expect put_date(ann, id, "2027-04-01").status() == 403
     expect put_date(eve, id, "2027-02-30").status() == 400
 
@@ -66,7 +70,7 @@ test "the past can't be changed" with scenarios {
     expect put_date(eve, id, "2027-03-02").status() == 204
     expect put_date(eve, id, "2027-09-01").text_at("error") == "already_run"
     expect eve.delete("/puzzles/{id}/date").text_at("error") == "already_run"
-    expect put_date(eve, accepted(eve, "Today's", ["DOG"]), "2027-03-02").status() == 204
+    _ = scheduled(eve, "Today's", ["DOG"], "2027-03-02")
   })
 }
 
@@ -97,8 +101,7 @@ test "a date becomes final at midnight UTC, and no sooner" with scenarios {
 test "a move is judged when it's saved, even if it was begun before midnight" with scenarios {
   with_server(() => {
     eve = new_editor("eve")
-    id = accepted(eve, "Next", ["CAT"])
-    expect put_date(eve, id, "2027-03-02").status() == 204
+    id = scheduled(eve, "Next", ["CAT"], "2027-03-02")
     set_clock("2027-03-01T23:59:59Z")
     expect put_date(eve.with_slow_body(2s), id, "2027-03-03").text_at("error") == "already_run"
   })
@@ -108,7 +111,7 @@ test "the schedule is in order of date, from today or another day" with scenario
   with_server(() => {
     (ann, eve) = (sign_up("ann"), new_editor("eve"))
     for date in ["2027-05-01", "2027-03-01", "2027-04-01"] {
-      _ = put_date(eve, accepted(eve, date, ["CAT"]), date)
+      _ = scheduled(eve, date, ["CAT"], date)
     }
 
     move_clock(day)
@@ -131,9 +134,7 @@ test "a constructor's schedule has their own puzzles, in pages that may split a 
       ("Early", "2027-03-31"),
     ] {
       for constructor in [ann, bo] {
-        id = submit_ring(constructor, "{title} by {constructor.name}").text_at("id")
-        _ = eve.post("/puzzles/{id}/accept", "")
-        expect put_date(eve, id, date).status() == 204
+        _ = scheduled(eve, "{title} by {constructor.name}", ring_rows, date, by: constructor)
       }
     }
 
@@ -160,7 +161,7 @@ test "a constructor's schedule has their own puzzles, in pages that may split a 
 test "a long answer has to wait 91 days, before or after its other run" with scenarios {
   with_server(() => {
     eve = new_editor("eve")
-    _ = put_date(eve, accepted(eve, "First", ["EIGHTEEN"]), "2027-07-01")
+    _ = scheduled(eve, "First", ["EIGHTEEN"], "2027-07-01")
     second = accepted(eve, "Second", ["EIGHTEEN"])
     for date in ["2027-04-02", "2027-06-30", "2027-07-01", "2027-09-29"] {
       expect put_date(eve, second, date).text_at("error") == "clash"
@@ -175,7 +176,7 @@ test "a long answer has to wait 91 days, before or after its other run" with sce
 test "a leap day is one of the ninety" with scenarios {
   with_server(() => {
     eve = new_editor("eve")
-    _ = put_date(eve, accepted(eve, "First", ["EIGHTEEN"]), "2027-12-31")
+    _ = scheduled(eve, "First", ["EIGHTEEN"], "2027-12-31")
     second = accepted(eve, "Second", ["EIGHTEEN"])
     expect put_date(eve, second, "2028-03-30").text_at("error") == "clash"
     expect put_date(eve, second, "2028-03-31").status() == 204
@@ -208,7 +209,7 @@ test "short answers, parts of answers and unscheduled puzzles don't clash" with 
     eve = new_editor("eve")
     _ = accepted(eve, "Unscheduled", ["EIGHTEEN"])
     for row in ["SIXTEEN", "SIXTEEN", "EIGHTEEN", "EIGHTEENTH"] {
-      expect put_date(eve, accepted(eve, "Sample", [row]), "2027-04-01").status() == 204
+      _ = scheduled(eve, "Sample", [row], "2027-04-01")
     }
   })
 }
@@ -230,7 +231,7 @@ test "a puzzle's old date doesn't count against it, or against others" with scen
 test "a puzzle that has run still counts, even after a restart" with scenarios {
   with_server(() => {
     eve = new_editor("eve")
-    _ = put_date(eve, accepted(eve, "First", ["EIGHTEEN"]), "2027-03-02")
+    _ = scheduled(eve, "First", ["EIGHTEEN"], "2027-03-02")
     move_clock(day * 7)
     kill()
     start([])
@@ -292,7 +293,7 @@ test "editors set how many letters count as long" with scenarios {
     expect set_long(eve, 5).status() == 204
     expect eve.get("/long-answers").int_at("min_letters") == 5
 
-    _ = put_date(eve, accepted(eve, "First", ["SEVEN"]), "2027-04-01")
+    _ = scheduled(eve, "First", ["SEVEN"], "2027-04-01")
     second = accepted(eve, "Second", ["SEVEN"])
     expect put_date(eve, second, "2027-04-02").text_at("clashes.0.answer") == "SEVEN"
     expect set_long(eve, 6).status() == 204
@@ -323,9 +324,7 @@ test "a smaller size is refused while an upcoming puzzle would clash" with scena
 test "a repeat stops standing in a smaller size's way at midnight UTC" with scenarios {
   with_server(() => {
     eve = new_editor("eve")
-    for date in ["2027-03-01", "2027-03-02"] {
-      expect put_date(eve, accepted(eve, "Sample", ["SEVEN"]), date).status() == 204
-    }
+    for date in ["2027-03-01", "2027-03-02"] { _ = scheduled(eve, "Sample", ["SEVEN"], date) }
 
     set_clock("2027-03-01T23:59:59.900Z")
     expect set_long(eve, 5).text_at("error") == "clash"
@@ -337,7 +336,7 @@ test "a repeat stops standing in a smaller size's way at midnight UTC" with scen
 test "a smaller size and a date that it rules out can't both get in at once" with scenarios {
   with_server(() => {
     (eve, fay) = (new_editor("eve"), new_editor("fay"))
-    _ = put_date(eve, accepted(eve, "First", ["SEVEN"]), "2027-04-01")
+    _ = scheduled(eve, "First", ["SEVEN"], "2027-04-01")
     second = accepted(eve, "Second", ["SEVEN"])
     statuses = simulate(only: [], () => tasks.map_index(2, i => {
       if i == 0 { set_long(eve, 5).status() } else { put_date(fay, second, "2027-04-02").status() }

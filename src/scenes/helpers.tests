@@ -8,6 +8,7 @@ import ../main
 import ../puzzle { Puzzle }
 import ../samples
 
+// Every scene begins on 2027-03-01, just after 09:00 UTC.
 pub fn with_server(scenario: fn()) {
   scenarios.run(
     main.main,
@@ -59,7 +60,7 @@ pub fn submit_grid(client: TestClient, title: Str, rows: Rows) -> Reply {
 }
 
 pub fn submit_ring(client: TestClient, title: Str) -> Reply {
-  submit_grid(client, title, ["CAT", "O#O", "WAY"])
+  submit_grid(client, title, samples.ring_rows)
 }
 
 pub fn put_puzzle(client: TestClient, id: Str, sent: Puzzle) -> Reply {
@@ -96,14 +97,36 @@ pub fn standing(client: TestClient, id: Str) -> Text {
   "{shown.text_at("title")} {shown.text_at("status")} {shown.int_at("version")}"
 }
 
-// Has the editor submit the grid and accept it, and returns its id.
-pub fn accepted(editor: TestClient, title: Str, rows: Rows) -> Text {
-  id = submit_grid(editor, title, rows).text_at("id")
-  expect editor.post("/puzzles/{id}/accept", "").status() == 204
+// `query` is any that names a version, as in "?version=2".
+pub fn post_accept(client: TestClient, id: Str, query: Str = "") -> Reply {
+  client.post("/puzzles/{id}/accept{query}", "")
+}
+
+pub fn accept(editor: TestClient, id: Str, query: Str = "") {
+  expect post_accept(editor, id, query).status() == 204
+}
+
+// Returns the id of a new puzzle that the editor has accepted. It's their own, unless it's `by`
+// someone else.
+pub fn accepted(editor: TestClient, title: Str, rows: Rows, by: TestClient? = none) -> Text {
+  id = submit_grid(by else editor, title, rows).text_at("id")
+  accept(editor, id)
   id
 }
 
-// Every scene begins on 2027-03-01.
+// The same, for one that the editor has also given a date.
+pub fn scheduled(
+  editor: TestClient,
+  title: Str,
+  rows: Rows,
+  date: Str,
+  by: TestClient? = none,
+) -> Text {
+  id = accepted(editor, title, rows, by)
+  expect put_date(editor, id, date).status() == 204
+  id
+}
+
 pub fn put_date(client: TestClient, id: Str, date: Str) -> Reply {
   client.put("/puzzles/{id}/date", json.object().put("date", date).finish())
 }

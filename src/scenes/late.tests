@@ -1,10 +1,10 @@
 // Requests that finish arriving after their sender has lost a right.
 import server/scenarios { Reply, TestClient, day, fill_in_path, move_clock, served_routes, write }
 import ../puzzle { Puzzle }
-import ../samples
+import ../samples { ring_rows }
 import ./helpers {
-  accepted, logged_in, new_editor, put_date, put_password, put_puzzle, puzzle_json, sign_up,
-  submit_grid, submit_ring, with_server,
+  accepted, logged_in, new_editor, put_password, put_puzzle, puzzle_json, scheduled, sign_up,
+  submit_ring, with_server,
 }
 
 // Sends a request's headers, on the connection `name`, and holds back the body that they promise.
@@ -34,7 +34,7 @@ test "an editor who is dismissed during a read gets a constructor's list" with s
   path = each("/puzzles", "/schedule")
   with_server(() => {
     (eve, chief) = (new_editor("eve"), logged_in("chief"))
-    expect put_date(chief, accepted(chief, "A", ["CAT"]), "2040-01-03").status() == 204
+    _ = scheduled(chief, "A", ["CAT"], "2040-01-03")
     begin("read", eve, "GET {path}")
     expect chief.delete("/editors/eve").status() == 204
     expect finish("read").int_at("puzzles.size") == 0
@@ -77,9 +77,7 @@ test "every read gets the reply that it would if it had all been sent with its l
     each(("Content-Length: 1", "x"), ("Transfer-Encoding: chunked", "0\r\n\r\n"))
   with_server(() => {
     eve = new_editor("eve")
-    id = submit_ring(sign_up("ann"), "Ring").text_at("id")
-    expect eve.post("/puzzles/{id}/accept", "").status() == 204
-    expect put_date(eve, id, "2040-01-03").status() == 204
+    id = scheduled(eve, "Ring", ring_rows, "2040-01-03", by: sign_up("ann"))
 
     client = logged_in(loss.loser())
     paths = served_routes()
@@ -100,8 +98,7 @@ test "a write that arrives late shows no clash, and doesn't repeat a stored repl
   loss = each(Loss.all)
   with_server(() => {
     (eve, ann) = (new_editor("eve"), sign_up("ann"))
-    ids = ["Secret", "Copy"].map(title => submit_grid(ann, title, ["EIGHTEEN"]).text_at("id"))
-    for id in ids { expect eve.post("/puzzles/{id}/accept", "").status() == 204 }
+    ids = ["Secret", "Copy"].map(title => accepted(eve, title, ["EIGHTEEN"], by: ann))
 
     client = logged_in(loss.loser()).with_header("content-type", "application/json")
     (keyed, date) = (client.with_header("idempotency-key", "once"), `{"date": "2040-01-03"}`)

@@ -3,8 +3,8 @@
 // from NOTES.md and README.md, and shares none of the server's code.
 import server/scenarios { TestClient, as_user, power_loss, start }
 import ./helpers {
-  editors_seen_by, logged_in, put_password, sign_up, start_with_chief, submit_ring, try_login,
-  with_server,
+  accept, editors_seen_by, logged_in, put_password, sign_up, start_with_chief, submit_ring,
+  try_login, with_server,
 }
 
 // Dana isn't a member until a start names her.
@@ -144,7 +144,7 @@ fn Desk.take_step(edit self, step: Step) {
     }
     :accept_oldest(by) => {
       at = @puzzles.find_where(sent => sent.by == by and not sent.is_accepted) else return
-      expect @chief_client().post("/puzzles/{@puzzles[at].id}/accept", "").status() == 204
+      accept(@chief_client(), @puzzles[at].id)
       @puzzles[at].is_accepted = true
     }
     :shut_out(by, whom) => @set_shut_out(by, whom, true)

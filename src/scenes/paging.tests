@@ -1,7 +1,9 @@
 // Reading the schedule in pages while it changes.
 import server/scenarios { Reply, TestClient, kill, start }
+import ../samples { ring_rows }
 import ./helpers {
-  logged_in, new_editor, outcome, post_swap, put_date, set_clock, sign_up, submit_ring, with_server,
+  accept, accepted, logged_in, new_editor, outcome, post_swap, put_date, scheduled, set_clock,
+  sign_up, submit_ring, with_server,
 }
 
 // A and C are Ann's, and B and D are Bob's. All four are accepted, and all but D have a date.
@@ -11,7 +13,7 @@ fn set_up_desk() -> Desk {
   (ann, bob, eve) = (sign_up("ann"), sign_up("bob"), new_editor("eve"))
   (b, a) = (submit_ring(bob, "B").text_at("id"), submit_ring(ann, "A").text_at("id"))
   (c, d) = (submit_ring(ann, "C").text_at("id"), submit_ring(bob, "D").text_at("id"))
-  for id in [a, b, c, d] { expect eve.post("/puzzles/{id}/accept", "").status() == 204 }
+  for id in [a, b, c, d] { accept(eve, id) }
   for (id, date) in [(a, "2040-01-03"), (b, "2040-01-05"), (c, "2040-01-07")] {
     expect put_date(eve, id, date).status() == 204
   }
@@ -67,8 +69,7 @@ test "a reader carries on past whatever changes no date" with scenarios {
   with_server(() => {
     Desk { ann, eve, b, d, .. } = set_up_desk()
     page = first_page(eve)
-    id = submit_ring(ann, "Ring").text_at("id")
-    expect eve.post("/puzzles/{id}/accept", "").status() == 204
+    id = accepted(eve, "Ring", ring_rows, by: ann)
     expect put_date(eve, b, "2040-01-05").status() == 204
     expect eve.put("/long-answers", `{"min_letters": 9}`).status() == 204
     expect outcome(post_swap(eve, d, id)) == "409 not_scheduled"
@@ -133,10 +134,7 @@ test "a cursor with no edition is refused, and one that can't be read gets the f
 // ids.
 fn three_of_anns(ann: TestClient, eve: TestClient) -> List<Text> {
   [("A", "2040-01-03"), ("B", "2040-01-05"), ("C", "2040-01-07")].map(((title, date)) => {
-    id = submit_ring(ann, title).text_at("id")
-    expect eve.post("/puzzles/{id}/accept", "").status() == 204
-    expect put_date(eve, id, date).status() == 204
-    id
+    scheduled(eve, title, ring_rows, date, by: ann)
   })
 }
 

@@ -4,8 +4,8 @@ import server/scenarios { power_loss, start }
 import ../puzzle { Puzzle }
 import ../samples
 import ./helpers {
-  new_editor, notes_on, outcome, post_note, put_date, put_puzzle, puzzle_json, sign_up, standing,
-  submit_ring, with_server,
+  accept, new_editor, notes_on, outcome, post_accept, post_note, put_date, put_puzzle, puzzle_json,
+  sign_up, standing, submit_ring, with_server,
 }
 
 test "a revision keeps its puzzle's place, and only its own version can be accepted"
@@ -26,17 +26,15 @@ test "a revision keeps its puzzle's place, and only its own version can be accep
     expect listed.int_at("puzzles.0.version") == 2
 
     for query in ["", "?version=1", "?version=3"] {
-      expect outcome(eve.post("/puzzles/{id}/accept{query}", "")) == "409 wrong_version"
+      expect outcome(post_accept(eve, id, query)) == "409 wrong_version"
       for verb in ["reject", "return"] {
         expect outcome(post_note(eve, id, "{verb}{query}", "No")) == "409 wrong_version"
       }
     }
 
-    for _ in 0..2 {
-      expect eve.post("/puzzles/{id}/accept?version=2", "").status() == 204
-    }
+    for _ in 0..2 { accept(eve, id, "?version=2") }
 
-    expect outcome(eve.post("/puzzles/{id}/accept", "")) == "409 wrong_version"
+    expect outcome(post_accept(eve, id)) == "409 wrong_version"
     power_loss()
     start([])
 
@@ -55,7 +53,7 @@ test "a version is a whole number from 1 up" with scenarios {
     eve = new_editor("eve")
     id = submit_ring(eve, "Ring").text_at("id")
     for bad in ["0", "-1", "1.5", "1e0", "one", "", "%201", "1&version=2"] {
-      expect eve.post("/puzzles/{id}/accept?version={bad}", "").status() == 400
+      expect post_accept(eve, id, "?version={bad}").status() == 400
       for verb in ["reject", "return"] {
         expect post_note(eve, id, "{verb}?version={bad}", "No").status() == 400
       }
@@ -86,7 +84,7 @@ test "a revision has to be sound, but any other refusal comes first" with scenar
 
     expect standing(ann, id) == "Ring returned 1"
 
-    expect eve.post("/puzzles/{id}/accept", "").status() == 204
+    accept(eve, id)
     expect put_date(eve, id, "2040-01-01").status() == 204
     for (bad, _) in unsound() {
       expect outcome(put_puzzle(ann, id, bad)) == "409 already_accepted"
@@ -117,7 +115,7 @@ test "a puzzle that's revised as it's accepted is accepted as it was read, or no
       if i == reviser {
         put_puzzle(ann, id, samples.bat())
       } else {
-        eve.post("/puzzles/{id}/accept?version=1", "")
+        post_accept(eve, id, "?version=1")
       }
     }))
 
@@ -130,9 +128,9 @@ test "a puzzle that's revised as it's accepted is accepted as it was read, or no
 test "a version of 2^63 or more can't be read" with scenarios {
   with_server(() => {
     eve = new_editor("eve")
-    path = "/puzzles/{submit_ring(sign_up("ann"), "Ring").text_at("id")}/accept"
-    expect outcome(eve.post("{path}?version=9223372036854775807", "")) == "409 wrong_version"
-    expect eve.post("{path}?version=9223372036854775808", "").status() == 400
+    id = submit_ring(sign_up("ann"), "Ring").text_at("id")
+    expect outcome(post_accept(eve, id, "?version=9223372036854775807")) == "409 wrong_version"
+    expect post_accept(eve, id, "?version=9223372036854775808").status() == 400
   })
 }
 

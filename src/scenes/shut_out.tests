@@ -1,9 +1,10 @@
 // Shutting a constructor out, and letting them back in.
 import tasks
 import server/scenarios { anonymous, power_loss, start }
+import ../samples { ring_rows }
 import ./helpers {
-  logged_in, new_editor, notes_on, outcome, post_note, put_date, sign_up, standing, submit_ring,
-  try_login, with_server,
+  accept, accepted, logged_in, new_editor, notes_on, outcome, post_note, put_date, sign_up,
+  standing, submit_ring, try_login, with_server,
 }
 
 test "shutting out removes a constructor's waiting puzzles and no others, and keeps them out"
@@ -11,7 +12,7 @@ test "shutting out removes a constructor's waiting puzzles and no others, and ke
   with_server(() => {
     (ann, bob, eve) = (sign_up("ann"), sign_up("bob"), new_editor("eve"))
     ids = List.filled_by(4, i => submit_ring(ann, "Ann's {i}").text_at("id"))
-    for id in ids[2..] { expect eve.post("/puzzles/{id}/accept", "").status() == 204 }
+    for id in ids[2..] { accept(eve, id) }
     expect put_date(eve, ids[3], "2027-06-01").status() == 204
     expect post_note(eve, submit_ring(ann, "Rejected").text_at("id"), "reject", "No").status()
       == 204
@@ -105,7 +106,7 @@ test "only an accepted puzzle outlasts a shut-out, and it can't be returned unti
     ids = List.filled_by(4, _ => submit_ring(ann, "Ring").text_at("id"))
     expect post_note(eve, ids[1], "return", "Lose CAT").status() == 204
     expect post_note(eve, ids[2], "reject", "No").status() == 204
-    expect eve.post("/puzzles/{ids[3]}/accept", "").status() == 204
+    accept(eve, ids[3])
 
     expect eve.put("/shut-out/ann", "").status() == 204
     expect ids.map(id => eve.get("/puzzles/{id}").status()) == [404, 404, 404, 200]
@@ -129,8 +130,7 @@ test "a puzzle that's returned while its constructor is being shut out goes, or 
   returner = each(0, 1)  // which request is the return
   with_server(() => {
     eve = new_editor("eve")
-    id = submit_ring(sign_up("ann"), "Ring").text_at("id")
-    expect eve.post("/puzzles/{id}/accept", "").status() == 204
+    id = accepted(eve, "Ring", ring_rows, by: sign_up("ann"))
     replies = simulate(only: [], () => tasks.map_index(2, i => {
       if i == returner {
         post_note(eve, id, "return", "Lose CAT")

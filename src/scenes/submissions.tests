@@ -1,9 +1,10 @@
 import json
 import tasks
 import server/scenarios { TestClient, anonymous, stored_rows }
-import ../samples
+import ../samples { ring_rows }
 import ./helpers {
-  accepted, new_editor, outcome, put_date, send, sign_up, submit_grid, submit_ring, with_server,
+  accept, accepted, new_editor, outcome, post_accept, put_date, send, sign_up, submit_grid,
+  submit_ring, with_server,
 }
 
 test "a constructor submits a puzzle with their token" with scenarios {
@@ -186,8 +187,7 @@ test "a constructor can withdraw a puzzle until it's accepted" with scenarios {
     expect ann.delete("/puzzles/{id}").status() == 204
     expect eve.get("/puzzles/{id}").status() == 404
 
-    taken = submit_ring(ann, "Ring").text_at("id")
-    _ = eve.post("/puzzles/{taken}/accept", "")
+    taken = accepted(eve, "Ring", ring_rows, by: ann)
     expect ann.delete("/puzzles/{taken}").text_at("error") == "already_accepted"
   })
 }
@@ -195,9 +195,9 @@ test "a constructor can withdraw a puzzle until it's accepted" with scenarios {
 test "a puzzle isn't both withdrawn and accepted" with scenarios {
   with_server(() => {
     (ann, eve) = (sign_up("ann"), new_editor("eve"))
-    path = "/puzzles/{submit_ring(ann, "Ring").text_at("id")}"
+    id = submit_ring(ann, "Ring").text_at("id")
     statuses = simulate(only: [], () => tasks.map_index(2, i => {
-      if i == 0 { ann.delete(path).status() } else { eve.post("{path}/accept", "").status() }
+      if i == 0 { ann.delete("/puzzles/{id}").status() } else { post_accept(eve, id).status() }
     }))
 
     expect statuses == [204, 404] or statuses == [409, 204]
@@ -212,7 +212,7 @@ test "a constructor may have 100 puzzles waiting, not counting accepted ones" wi
     expect refused.status() == 409 and refused.contains("too many puzzles waiting")
     expect submit_ring(sign_up("bo"), "Ring").status() == 201
 
-    _ = eve.post("/puzzles/{ids[0]}/accept", "")
+    accept(eve, ids[0])
     expect submit_ring(ann, "Ring").status() == 201
   })
 }
@@ -229,7 +229,7 @@ test "a full quota stops only new puzzles, and two can't take its last place" wi
 
     statuses = simulate(only: [], () => tasks.map_index(2, _ => submit_ring(eve, "Last").status()))
     expect statuses.has(201) and statuses.has(409)
-    expect eve.post("/puzzles/{ids[1]}/accept", "").status() == 204
+    accept(eve, ids[1])
   })
 }
 

@@ -2,8 +2,8 @@
 import tasks
 import server/scenarios { TestClient, anonymous, kill, start }
 import ./helpers {
-  accepted, logged_in, new_editor, notes_on, outcome, post_note, post_swap, put_date, set_clock,
-  sign_up, standing, submit_ring, with_server,
+  accept, accepted, logged_in, new_editor, notes_on, outcome, post_note, post_swap, put_date,
+  scheduled, set_clock, sign_up, standing, submit_ring, with_server,
 }
 
 // A and C are Ann's, and B and D are Bob's. All four are accepted, and A and B have `first_dates`.
@@ -16,7 +16,7 @@ fn set_up_desk() -> Desk {
   (ann, bob, eve) = (sign_up("ann"), sign_up("bob"), new_editor("eve"))
   (a, b) = (submit_ring(ann, "A").text_at("id"), submit_ring(bob, "B").text_at("id"))
   (c, d) = (submit_ring(ann, "C").text_at("id"), submit_ring(bob, "D").text_at("id"))
-  for id in [a, b, c, d] { expect eve.post("/puzzles/{id}/accept", "").status() == 204 }
+  for id in [a, b, c, d] { accept(eve, id) }
   expect put_date(eve, a, "2040-01-03").status() == 204
   expect put_date(eve, b, "2040-01-05").status() == 204
   Desk { ann, eve, a, b, c, d }
@@ -121,7 +121,7 @@ test "a puzzle can't be swapped until it's accepted" with scenarios {
     expect post_note(eve, rejected, "reject", "No").status() == 204
     expect outcome(post_swap(eve, a, rejected)) == "409 not_accepted"
 
-    expect eve.post("/puzzles/{e}/accept", "").status() == 204
+    accept(eve, e)
     expect post_swap(eve, a, e).status() == 204
     expect schedule_of(eve) == "E 2040-01-03, B 2040-01-05"
     expect standing(eve, e) == "E scheduled 1" and notes_on(eve, e) == ["returned 1 eve Not yet"]
@@ -158,19 +158,12 @@ test "a puzzle that has run can't be swapped off its date" with scenarios {
   })
 }
 
-// Returns the id of a new puzzle on that date, whose only answer is `answer`.
-fn scheduled(editor: TestClient, title: Str, answer: Str, date: Str) -> Text {
-  id = accepted(editor, title, [answer])
-  expect put_date(editor, id, date).status() == 204
-  id
-}
-
 test "a swap is refused if either puzzle would clash, and moves neither" with scenarios {
   with_server(() => {
     eve = new_editor("eve")
-    fixed = scheduled(eve, "Fixed", "EIGHTEEN", "2027-07-01")
-    near = scheduled(eve, "Near", "CAT", each("2027-04-02", "2027-09-29"))  // ninety days from it
-    far = scheduled(eve, "Far", "EIGHTEEN", "2028-07-01")
+    fixed = scheduled(eve, "Fixed", ["EIGHTEEN"], "2027-07-01")
+    near = scheduled(eve, "Near", ["CAT"], each("2027-04-02", "2027-09-29"))  // ninety days from it
+    far = scheduled(eve, "Far", ["EIGHTEEN"], "2028-07-01")
     undated = accepted(eve, "Undated", ["EIGHTEEN"])
     was = schedule_of(eve)
     for repeat in [far, undated] {
@@ -188,10 +181,10 @@ test "a swap is refused if either puzzle would clash, and moves neither" with sc
 test "if both puzzles would clash, the refusal is about the one in the path" with scenarios {
   with_server(() => {
     eve = new_editor("eve")
-    spring = scheduled(eve, "Spring", "EIGHTEEN", "2027-04-01")
-    fall = scheduled(eve, "Fall", "ELEPHANT", "2027-10-01")
-    _ = scheduled(eve, "After spring", "ELEPHANT", "2027-04-02")
-    _ = scheduled(eve, "After fall", "EIGHTEEN", "2027-10-02")
+    spring = scheduled(eve, "Spring", ["EIGHTEEN"], "2027-04-01")
+    fall = scheduled(eve, "Fall", ["ELEPHANT"], "2027-10-01")
+    _ = scheduled(eve, "After spring", ["ELEPHANT"], "2027-04-02")
+    _ = scheduled(eve, "After fall", ["EIGHTEEN"], "2027-10-02")
     expect post_swap(eve, spring, fall).text_at("puzzle") == spring
     expect post_swap(eve, fall, spring).text_at("puzzle") == fall
   })
@@ -209,8 +202,8 @@ test "a puzzle that has a long answer twice can't be swapped in" with scenarios 
 test "a puzzle doesn't clash with the one whose place it takes" with scenarios {
   with_server(() => {
     eve = new_editor("eve")
-    first = scheduled(eve, "First", "EIGHTEEN", "2027-04-01")
-    second = scheduled(eve, "Second", "EIGHTEEN", "2027-07-01")
+    first = scheduled(eve, "First", ["EIGHTEEN"], "2027-04-01")
+    second = scheduled(eve, "Second", ["EIGHTEEN"], "2027-07-01")
     undated = accepted(eve, "Third", ["EIGHTEEN"])
     for (id, other) in [(first, second), (undated, first), (second, first)] {
       expect post_swap(eve, id, other).status() == 204
