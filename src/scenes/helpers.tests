@@ -147,3 +147,18 @@ pub fn put_password(client: TestClient, old_password: Str, new_password: Str) ->
     json.object().put("old_password", old_password).put("new_password", new_password).finish(),
   )
 }
+
+// Four accepted puzzles. A and C are Ann's, and B and D are Bob's. Eve is an editor.
+pub data Desk { ann: TestClient, eve: TestClient, a: Text, b: Text, c: Text, d: Text }
+
+// A is on 2040-01-03, B on 2040-01-05 and C on `c_date`, and D has no date. B is sent before A, so
+// that the order of their dates isn't that of their ids.
+pub fn set_up_desk(c_date: Str? = none) -> Desk {
+  (ann, bob, eve) = (sign_up("ann"), sign_up("bob"), new_editor("eve"))
+  b = scheduled(eve, "B", samples.ring_rows, "2040-01-05", by: bob)
+  a = scheduled(eve, "A", samples.ring_rows, "2040-01-03", by: ann)
+  c = accepted(eve, "C", samples.ring_rows, by: ann)
+  d = accepted(eve, "D", samples.ring_rows, by: bob)
+  if c_date is some(date) { expect put_date(eve, c, date).status() == 204 }
+  Desk { ann, eve, a, b, c, d }
+}

@@ -2,23 +2,8 @@
 import server/scenarios { Reply, TestClient, kill, start }
 import ../samples { ring_rows }
 import ./helpers {
-  accept, accepted, logged_in, new_editor, outcome, post_swap, put_date, scheduled, set_clock,
-  sign_up, submit_ring, with_server,
-}
-
-// A and C are Ann's, and B and D are Bob's. All four are accepted, and all but D have a date.
-data Desk { ann: TestClient, eve: TestClient, a: Text, b: Text, c: Text, d: Text }
-
-fn set_up_desk() -> Desk {
-  (ann, bob, eve) = (sign_up("ann"), sign_up("bob"), new_editor("eve"))
-  (b, a) = (submit_ring(bob, "B").text_at("id"), submit_ring(ann, "A").text_at("id"))
-  (c, d) = (submit_ring(ann, "C").text_at("id"), submit_ring(bob, "D").text_at("id"))
-  for id in [a, b, c, d] { accept(eve, id) }
-  for (id, date) in [(a, "2040-01-03"), (b, "2040-01-05"), (c, "2040-01-07")] {
-    expect put_date(eve, id, date).status() == 204
-  }
-
-  Desk { ann, eve, a, b, c, d }
+  Desk, accepted, logged_in, new_editor, outcome, post_swap, put_date, scheduled, set_clock,
+  set_up_desk, sign_up, with_server,
 }
 
 fn first_page(client: TestClient) -> Reply { client.get("/schedule?limit=1") }
@@ -36,7 +21,7 @@ fn read_on(client: TestClient, page: Reply) -> Text {
 
 test "a swap between two pages has the reader start again, even after a restart" with scenarios {
   with_server(() => {
-    Desk { eve, a, b, .. } = set_up_desk()
+    Desk { eve, a, b, .. } = set_up_desk(c_date: "2040-01-07")
     page = first_page(eve)
     expect page.text_at("puzzles.0.title") == "A"
     expect post_swap(eve, a, b).status() == 204
@@ -52,7 +37,7 @@ test "a swap between two pages has the reader start again, even after a restart"
 test "so does a date that's given, moved or taken away" with scenarios {
   change = each("give", "move", "take")
   with_server(() => {
-    Desk { eve, c, d, .. } = set_up_desk()
+    Desk { eve, c, d, .. } = set_up_desk(c_date: "2040-01-07")
     page = first_page(eve)
     changed = match change {
       "give" => put_date(eve, d, "2040-01-02")
@@ -67,7 +52,7 @@ test "so does a date that's given, moved or taken away" with scenarios {
 
 test "a reader carries on past whatever changes no date" with scenarios {
   with_server(() => {
-    Desk { ann, eve, b, d, .. } = set_up_desk()
+    Desk { ann, eve, b, d, .. } = set_up_desk(c_date: "2040-01-07")
     page = first_page(eve)
     id = accepted(eve, "Ring", ring_rows, by: ann)
     expect put_date(eve, b, "2040-01-05").status() == 204
@@ -80,7 +65,7 @@ test "a reader carries on past whatever changes no date" with scenarios {
 
 test "a constructor starts again only for a puzzle of their own" with scenarios {
   with_server(() => {
-    Desk { ann, eve, b, c, d, .. } = set_up_desk()
+    Desk { ann, eve, b, c, d, .. } = set_up_desk(c_date: "2040-01-07")
     page = first_page(ann)
     expect post_swap(eve, b, d).status() == 204
     expect read_on(ann, page) == "A 2040-01-03, C 2040-01-07"
@@ -93,7 +78,7 @@ test "a constructor starts again only for a puzzle of their own" with scenarios 
 
 test "midnight between two pages loses none of the day that has ended" with scenarios {
   with_server(() => {
-    Desk { eve, a, b, .. } = set_up_desk()
+    Desk { eve, a, b, .. } = set_up_desk(c_date: "2040-01-07")
     for id in [a, b] { expect put_date(eve, id, "2027-03-01").status() == 204 }
     set_clock("2027-03-01T23:59:59Z")
     page = first_page(eve)
@@ -104,7 +89,7 @@ test "midnight between two pages loses none of the day that has ended" with scen
 
 test "someone who is appointed or dismissed between two pages starts again" with scenarios {
   with_server(() => {
-    (ann, chief) = (set_up_desk().ann, logged_in("chief"))
+    (ann, chief) = (set_up_desk(c_date: "2040-01-07").ann, logged_in("chief"))
     for method in ["PUT", "DELETE"] {
       page = first_page(ann)
       expect chief.call(method, "/editors/ann", "").status() == 204
@@ -116,7 +101,7 @@ test "someone who is appointed or dismissed between two pages starts again" with
 test "a cursor with no edition is refused, and one that can't be read gets the first page"
     with scenarios {
   with_server(() => {
-    Desk { ann, eve, .. } = set_up_desk()
+    Desk { ann, eve, .. } = set_up_desk(c_date: "2040-01-07")
     for client in [ann, eve] {
       page = first_page(client)
 

@@ -2,25 +2,13 @@
 import tasks
 import server/scenarios { TestClient, anonymous, kill, start }
 import ./helpers {
-  accept, accepted, logged_in, new_editor, notes_on, outcome, post_note, post_swap, put_date,
-  scheduled, set_clock, sign_up, standing, submit_ring, with_server,
+  Desk, accept, accepted, logged_in, new_editor, notes_on, outcome, post_note, post_swap, put_date,
+  scheduled, set_clock, set_up_desk, standing, submit_ring, with_server,
 }
 
-// A and C are Ann's, and B and D are Bob's. All four are accepted, and A and B have `first_dates`.
-data Desk { ann: TestClient, eve: TestClient, a: Text, b: Text, c: Text, d: Text }
-
+// The schedule as `set_up_desk` leaves it, and once A and B have swapped.
 const first_dates = "A 2040-01-03, B 2040-01-05"
 const traded_dates = "B 2040-01-03, A 2040-01-05"
-
-fn set_up_desk() -> Desk {
-  (ann, bob, eve) = (sign_up("ann"), sign_up("bob"), new_editor("eve"))
-  (a, b) = (submit_ring(ann, "A").text_at("id"), submit_ring(bob, "B").text_at("id"))
-  (c, d) = (submit_ring(ann, "C").text_at("id"), submit_ring(bob, "D").text_at("id"))
-  for id in [a, b, c, d] { accept(eve, id) }
-  expect put_date(eve, a, "2040-01-03").status() == 204
-  expect put_date(eve, b, "2040-01-05").status() == 204
-  Desk { ann, eve, a, b, c, d }
-}
 
 // Each puzzle's title and date, including those that have run.
 fn schedule_of(client: TestClient) -> Text {
@@ -70,8 +58,7 @@ test "a puzzle with no date takes the other's, whichever is in the path" with sc
 
 test "puzzles that share a date keep it, and one can leave without the other" with scenarios {
   with_server(() => {
-    Desk { eve, a, b, c, .. } = set_up_desk()
-    expect put_date(eve, c, "2040-01-03").status() == 204
+    Desk { eve, a, b, c, .. } = set_up_desk(c_date: "2040-01-03")
     expect post_swap(eve, a, c).status() == 204
     expect schedule_of(eve) == "A 2040-01-03, C 2040-01-03, B 2040-01-05"
     expect post_swap(eve, a, b).status() == 204
@@ -218,9 +205,8 @@ test "a puzzle doesn't clash with the one whose place it takes" with scenarios {
 
 test "nobody sees half of a swap, even when two share a puzzle" with scenarios {
   with_server(() => {
-    Desk { eve, a, b, c, .. } = set_up_desk()
+    Desk { eve, a, b, c, .. } = set_up_desk(c_date: "2040-01-07")
     chief = logged_in("chief")
-    expect put_date(eve, c, "2040-01-07").status() == 204
     results = simulate(only: [], () => tasks.map_index(3, i => match i {
       0 => outcome(post_swap(eve, a, b))
       1 => outcome(post_swap(chief, b, c))
