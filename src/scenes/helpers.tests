@@ -42,8 +42,7 @@ pub fn new_editor(name: Str) -> TestClient {
 
 // Sorted, since they may come in any order.
 pub fn editors_seen_by(chief: TestClient) -> List<Text> {
-  reply = chief.get("/editors")
-  List.filled_by(reply.int_at("editors.size"), i => reply.text_at("editors.{i}")).sorted()
+  json.decode<List<Text>>(chief.get("/editors").json_at("editors")).sorted()
 }
 
 pub fn puzzle_json(title: Str, rows: [Text], given: [Clue]) -> Text {
@@ -74,10 +73,15 @@ pub fn post_note(client: TestClient, id: Str, verb: Str, note: Str) -> Reply {
 
 // Each as "decision version editor text".
 pub fn notes_on(client: TestClient, id: Str) -> List<Text> {
-  shown = client.get("/puzzles/{id}")
-  List.filled_by(shown.int_at("notes.size"), i => {
-    ["decision", "version", "editor", "text"]
-      .map(field => shown.text_at("notes.{i}.{field}"))
+  items_in(client.get("/puzzles/{id}"), "notes", ["decision", "version", "editor", "text"])
+}
+
+// Each item of one of the reply's lists, as these fields with spaces between. A null is "(none)".
+pub fn items_in(reply: Reply, list: Str, fields: [Str]) -> List<Text> {
+  List.filled_by(reply.int_at("{list}.size"), i => {
+    paths = fields.map(field => "{list}.{i}.{field}")
+    paths
+      .map(path => if reply.json_at(path) == "null" { "(none)" } else { reply.text_at(path) })
       .join(" ")
   })
 }

@@ -3,8 +3,8 @@
 // from NOTES.md and README.md, and shares none of the server's code.
 import server/scenarios { TestClient, as_user, power_loss, start }
 import ./helpers {
-  accept, editors_seen_by, logged_in, put_password, sign_up, start_with_chief, submit_ring,
-  try_login, with_server,
+  accept, editors_seen_by, items_in, logged_in, put_password, sign_up, start_with_chief,
+  submit_ring, try_login, with_server,
 }
 
 // Dana isn't a member until a start names her.
@@ -169,12 +169,8 @@ fn Desk.expect_agreement(edit self) {
   editors = @members.keys().filter(person => @members[person].rank is not :constructor)
   expect editors_seen_by(@chief_client()) == editors.map(person => Text(person.name)).sorted()
 
-  listed = @chief_client().get("/puzzles")
-  shown = List.filled_by(listed.int_at("puzzles.size"), i => {
-    (listed.text_at("puzzles.{i}.id"), listed.text_at("puzzles.{i}.status") == "accepted")
-  })
-
-  expect shown == @puzzles.map(sent => (sent.id, sent.is_accepted))
+  expect items_in(@chief_client().get("/puzzles"), "puzzles", ["id", "status"])
+    == @puzzles.map(sent => "{sent.id} {if sent.is_accepted { "accepted" } else { "submitted" }}")
 }
 
 // Every run begins with these, so that there's something to lose.

@@ -7,8 +7,8 @@ import server/scenarios { Reply, TestClient, day, move_clock, power_loss, start 
 import ../puzzle { Puzzle }
 import ../samples
 import ./helpers {
-  logged_in, new_editor, notes_on, outcome, post_note, post_swap, put_date, put_puzzle, sign_up,
-  submit_grid, with_server,
+  items_in, logged_in, new_editor, notes_on, outcome, post_note, post_swap, put_date, put_puzzle,
+  sign_up, submit_grid, with_server,
 }
 
 // Eve is the editor.
@@ -99,39 +99,29 @@ fn Desk.clashes(self, sent: Sent, on: Int) -> List<Text> {
 }
 
 fn clashes_in(reply: Reply) -> List<Text> {
-  fields = ["answer", "puzzle", "title", "date"]
-  List
-    .filled_by(reply.int_at("clashes.size"), i => {
-      fields.map(field => reply.text_at("clashes.{i}.{field}")).join(" ")
-    })
-    .sorted()
-}
-
-// The refusal's code, or "" if there was none.
-fn error_in(reply: Reply) -> Text {
-  if reply.status() < 300 { "" } else { reply.text_at("error") }
+  items_in(reply, "clashes", ["answer", "puzzle", "title", "date"]).sorted()
 }
 
 fn Desk.set_day(edit self, at: Int, wanted: Int?, reply: Reply) {
   sent = copy @puzzles[at]
   clashes = if wanted is some(on) { @clashes(sent, on) } else { [] }
   expected = if wanted == sent.day {
-    ""
+    "204"
   } else if sent.stage != "accepted" {
-    "not_accepted"
+    "409 not_accepted"
   } else if sent.day is some(ran) and ran <= @today {
-    "already_run"
+    "409 already_run"
   } else if wanted is some(on) and on < @today {
-    "date_passed"
+    "409 date_passed"
   } else if not clashes.is_empty() {
-    "clash"
+    "409 clash"
   } else {
-    ""
+    "204"
   }
 
-  expect error_in(reply) == expected
-  if expected == "" { @puzzles[at].day = wanted }
-  if expected == "clash" {
+  expect outcome(reply) == expected
+  if expected == "204" { @puzzles[at].day = wanted }
+  if expected == "409 clash" {
     expect reply.text_at("puzzle") == sent.id and clashes_in(reply) == clashes
   }
 }
@@ -153,22 +143,22 @@ fn Desk.swap_days(edit self, at: Int, other_at: Int, reply: Reply) {
   })
 
   expected = if pair.any(sent => sent.stage != "accepted") {
-    "not_accepted"
+    "409 not_accepted"
   } else if pair.all(sent => sent.day is none) {
-    "not_scheduled"
+    "409 not_scheduled"
   } else if pair[0].day == pair[1].day {
-    ""
+    "204"
   } else if pair.any(sent => sent.day is some(on) and on <= @today) {
-    "already_run"
+    "409 already_run"
   } else if not faults.is_empty() {
-    "clash"
+    "409 clash"
   } else {
-    ""
+    "204"
   }
 
-  expect error_in(reply) == expected
-  if expected == "" { self = proposed }
-  if expected == "clash" {
+  expect outcome(reply) == expected
+  if expected == "204" { self = proposed }
+  if expected == "409 clash" {
     expect (reply.text_at("puzzle"), clashes_in(reply)) == faults[0]
   }
 }
@@ -195,7 +185,7 @@ fn Sent.revise(edit self, by: Person, client: TestClient, sample: Sample) {
   if by != @by {
     expect reply.status() == if by is :eve { 403 } else { 404 }
   } else if @stage is "accepted" | "rejected" {
-    expect error_in(reply) == "already_{@stage}"
+    expect outcome(reply) == "409 already_{@stage}"
   } else {
     @sample = sample
     @stage = "submitted"
@@ -208,19 +198,19 @@ fn Sent.revise(edit self, by: Person, client: TestClient, sample: Sample) {
 fn Desk.decide(edit self, eve: TestClient, verb: Str, pick: Pick, named: Named) {
   edit sent = @puzzles[pick % @puzzles.size]
   expected = match (verb, sent.status()) {
-    (_, "rejected") => "already_rejected"
-    ("reject", "accepted" | "scheduled") => "already_accepted"
+    (_, "rejected") => "409 already_rejected"
+    ("reject", "accepted" | "scheduled") => "409 already_accepted"
     ("return", "scheduled") => if sent.day is some(on) and on <= @today {
-      "already_run"
+      "409 already_run"
     } else {
-      "scheduled"
+      "409 scheduled"
     }
-    else => if named is :current { "" } else { "wrong_version" }
+    else => if named is :current { "204" } else { "409 wrong_version" }
   }
 
   (path, text) = ("{verb}?version={sent.version + named.offset}", "Note {sent.notes.size}")
-  expect error_in(post_note(eve, sent.id, path, text)) == expected
-  if expected != "" { return }
+  expect outcome(post_note(eve, sent.id, path, text)) == expected
+  if expected != "204" { return }
   sent.stage = "{verb}ed"
   if verb != "accept" { sent.notes.push("{verb}ed {sent.version} eve {text}") }
 }
@@ -285,19 +275,13 @@ fn expect_list(client: TestClient, path: Str, expected: [Sent], first_cursor: St
   var cursor = Text(first_cursor), shown = List<Text>()
   loop {
     page = client.get("{path}limit=2&cursor={cursor}")
-    for i in 0..page.int_at("puzzles.size") {
-      fields = ["id", "byline", "title", "version", "status"].map(
-        field => page.text_at("puzzles.{i}.{field}")
-      )
-      shown.push("{fields.join(" ")} {page.json_at("puzzles.{i}.date")}")
-    }
-
+    shown.append(items_in(page, "puzzles", ["id", "byline", "title", "version", "status", "date"]))
     if page.json_at("next") == "null" { break }
     cursor = page.text_at("next")
   }
 
   expect shown == expected.map(sent => {
-    date = if sent.day is some(on) { json.quote(date_on(on)) } else { "null" }
+    date = if sent.day is some(on) { date_on(on) } else { "(none)" }
     "{sent.id} {sent.by.name} {sent.sample.name} {sent.version} {sent.status()} {date}"
   })
 }

@@ -4,8 +4,8 @@ import server/scenarios { power_loss, start }
 import ../puzzle { Puzzle }
 import ../samples
 import ./helpers {
-  accept, new_editor, notes_on, outcome, post_accept, post_note, put_date, put_puzzle, puzzle_json,
-  sign_up, standing, submit_ring, with_server,
+  accept, items_in, new_editor, notes_on, outcome, post_accept, post_note, put_date, put_puzzle,
+  puzzle_json, sign_up, standing, submit_ring, with_server,
 }
 
 test "a revision keeps its puzzle's place, and only its own version can be accepted"
@@ -39,9 +39,7 @@ test "a revision keeps its puzzle's place, and only its own version can be accep
     start([])
 
     expect standing(ann, id) == "Bat accepted 2"
-    shown = ann.get("/puzzles/{id}")
-    expect List.filled_by(shown.int_at("answers.size"), i => shown.text_at("answers.{i}.answer"))
-      == ["BAT", "BOW", "TOY", "WAY"]
+    expect items_in(ann.get("/puzzles/{id}"), "answers", ["answer"]) == ["BAT", "BOW", "TOY", "WAY"]
     expect notes_on(ann, id) == ["returned 1 eve Lose CAT", "returned 1 eve And retitle it"]
     expect outcome(put_puzzle(ann, id, samples.ring())) == "409 already_accepted"
     expect outcome(post_note(eve, id, "reject?version=2", "No")) == "409 already_accepted"

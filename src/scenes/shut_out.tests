@@ -3,8 +3,8 @@ import tasks
 import server/scenarios { anonymous, power_loss, start }
 import ../samples { ring_rows }
 import ./helpers {
-  accept, accepted, logged_in, new_editor, notes_on, outcome, post_note, put_date, sign_up,
-  standing, submit_ring, try_login, with_server,
+  accept, accepted, items_in, logged_in, new_editor, notes_on, outcome, post_note, put_date,
+  sign_up, standing, submit_ring, try_login, with_server,
 }
 
 test "shutting out removes a constructor's waiting puzzles and no others, and keeps them out"
@@ -21,9 +21,7 @@ test "shutting out removes a constructor's waiting puzzles and no others, and ke
 
     expect eve.put("/shut-out/ANN", "").status() == 204
     for _ in 0..2 {
-      listed = eve.get("/puzzles")
-      expect List.filled_by(listed.int_at("puzzles.size"), i => listed.text_at("puzzles.{i}.id"))
-        == kept
+      expect items_in(eve.get("/puzzles"), "puzzles", ["id"]) == kept
       expect kept.map(id => eve.get("/puzzles/{id}").body) == shown
       expect ann.get("/puzzles").status() == 401
       expect try_login("ann", "ann password").status() == 403

@@ -2,8 +2,8 @@
 import tasks
 import server/scenarios { TestClient, anonymous, kill, start }
 import ./helpers {
-  Desk, accept, accepted, logged_in, new_editor, notes_on, outcome, post_note, post_swap, put_date,
-  scheduled, set_clock, set_up_desk, standing, submit_ring, with_server,
+  Desk, accept, accepted, items_in, logged_in, new_editor, notes_on, outcome, post_note, post_swap,
+  put_date, scheduled, set_clock, set_up_desk, standing, submit_ring, with_server,
 }
 
 // The schedule as `set_up_desk` leaves it, and once A and B have swapped.
@@ -12,12 +12,7 @@ const traded_dates = "B 2040-01-03, A 2040-01-05"
 
 // Each puzzle's title and date, including those that have run.
 fn schedule_of(client: TestClient) -> Text {
-  page = client.get("/schedule?from=2027-03-01")
-  List
-    .filled_by(page.int_at("puzzles.size"), i => {
-      ["title", "date"].map(field => page.text_at("puzzles.{i}.{field}")).join(" ")
-    })
-    .join(", ")
+  items_in(client.get("/schedule?from=2027-03-01"), "puzzles", ["title", "date"]).join(", ")
 }
 
 test "two scheduled puzzles trade dates and nothing else, and trade back" with scenarios {
