@@ -5,7 +5,8 @@ import server/scenarios {
   power_loss, start, wait, write,
 }
 import ./helpers {
-  logged_in, new_editor, outcome, put_password, sign_up, submit_ring, try_login, with_server,
+  logged_in, login_json, new_editor, outcome, put_password, sign_up, submit_ring, try_join,
+  try_login, with_server,
 }
 
 test "an editor sees every submission, until they're dismissed" with scenarios {
@@ -98,11 +99,6 @@ test "a wrong password or a made-up token gets nobody in" with scenarios {
   })
 }
 
-fn join_with_code(name: Str, code: Str?) -> Reply {
-  client = if code is some(sent) { anonymous().with_header("Join-Code", sent) } else { anonymous() }
-  client.post("/join", "name={name}&password={name}+password", :form)
-}
-
 test "with a join code set, joining needs exactly that code, and logging in needs none"
     with scenarios {
   with_server(() => {
@@ -111,7 +107,7 @@ test "with a join code set, joining needs exactly that code, and logging in need
     for code in [none, some(""), some("Open-Sesame"), some("open"), some("open-sesame2")] {
       // Nor does the refusal tell a stranger which names are taken.
       for name in ["cy", "ann"] {
-        refused = join_with_code(name, code)
+        refused = try_join(name, code)
         expect refused.status() == 403 and refused.text_at("error") == "not_invited"
       }
     }
@@ -121,16 +117,18 @@ test "with a join code set, joining needs exactly that code, and logging in need
     expect replies[0].text_at("error") == "not_invited"
 
     expect try_login("cy", "cy password").status() == 401
-    expect join_with_code("cy", "open-sesame").status() == 200
-    for name in ["ann", "cy"] { expect logged_in(name).get("/puzzles").status() == 200 }
+    expect try_join("cy", "open-sesame").status() == 200
+    invited = anonymous().with_header("Join-Code", "open-sesame")
+    expect invited.post("/join", "name=di&password=di+password", :form).status() == 200
+    for name in ["ann", "cy", "di"] { expect logged_in(name).get("/puzzles").status() == 200 }
   })
 }
 
 test "with an empty join code, anyone may join" with scenarios {
   with_server(() => {
     start(["JOIN_CODE="])
-    expect join_with_code("ann", none).status() == 200
-    expect join_with_code("bo", "any code").status() == 200
+    expect try_join("ann").status() == 200
+    expect try_join("bo", "any code").status() == 200
   })
 }
 
@@ -160,7 +158,7 @@ test "whatever the join code is, the log warns exactly when a stranger can join"
   with_server(() => {
     since = checkpoint()
     start(["JOIN_CODE={code}"])
-    is_open = [none, some("")].any(sent => join_with_code("cy", sent).status() == 200)
+    is_open = [none, some("")].any(sent => try_join("cy", sent).status() == 200)
     expect open_door_warnings(since) == if is_open { 1 } else { 0 }
   })
 }
@@ -171,8 +169,7 @@ test "a new password ends every token, and a refused one changes nothing" with s
     expect put_password(anonymous(), "ann password", "a better password").status() == 401
     expect put_password(earlier[0], "a wrong guess", "a better password").status() == 403
     for refused in ["", "short", "password", "x".repeat(4_097)] {
-      login = json.object().put("name", "bo").put("password", refused).finish()
-      expect anonymous().post("/join", login).status() == 400
+      expect anonymous().post("/join", login_json("bo", refused)).status() == 400
       expect put_password(earlier[0], "ann password", refused).status() == 400
     }
 

@@ -3,8 +3,8 @@ import tasks
 import server/scenarios { Reply, TestClient, day, kill, move_clock, start }
 import ../samples { ring_rows }
 import ./helpers {
-  accept, accepted, new_editor, post_accept, put_date, scheduled, set_clock, sign_up, submit_ring,
-  with_server,
+  accept, accepted, new_editor, post_accept, put_date, put_min_letters, scheduled, set_clock,
+  sign_up, submit_ring, with_server,
 }
 
 test "an editor accepts a puzzle, and its constructor can't" with scenarios {
@@ -281,22 +281,18 @@ test "whatever fails, two editors can't move the same answer together" with scen
 
 // ## How many letters count as long
 
-fn set_long(client: TestClient, letters: Int) -> Reply {
-  client.put("/long-answers", json.object().put("min_letters", letters).finish())
-}
-
 test "editors set how many letters count as long" with scenarios {
   with_server(() => {
     (ann, eve) = (sign_up("ann"), new_editor("eve"))
     expect eve.get("/long-answers").int_at("min_letters") == 8
-    expect set_long(ann, 5).status() == 403 and set_long(eve, 1).status() == 400
-    expect set_long(eve, 5).status() == 204
+    expect put_min_letters(ann, 5).status() == 403 and put_min_letters(eve, 1).status() == 400
+    expect put_min_letters(eve, 5).status() == 204
     expect eve.get("/long-answers").int_at("min_letters") == 5
 
     _ = scheduled(eve, "First", ["SEVEN"], "2027-04-01")
     second = accepted(eve, "Second", ["SEVEN"])
     expect put_date(eve, second, "2027-04-02").text_at("clashes.0.answer") == "SEVEN"
-    expect set_long(eve, 6).status() == 204
+    expect put_min_letters(eve, 6).status() == 204
     expect put_date(eve, second, "2027-04-02").status() == 204
   })
 }
@@ -307,7 +303,7 @@ test "a smaller size is refused while an upcoming puzzle would clash" with scena
     (first, second) = (accepted(eve, "First", ["SEVEN"]), accepted(eve, "Second", ["SEVEN"]))
     _ = put_date(eve, first, "2027-03-01")
     _ = put_date(eve, second, "2027-03-02")
-    refused = set_long(eve, 5)
+    refused = put_min_letters(eve, 5)
     expect refused.status() == 409 and refused.text_at("puzzle") == second
     expect refused.text_at("clashes.0.answer") == "SEVEN"
       and refused.text_at("clashes.0.puzzle") == first
@@ -315,7 +311,7 @@ test "a smaller size is refused while an upcoming puzzle would clash" with scena
 
     // Both have run now, so the repeat can't be helped, but they still count against a third.
     move_clock(day)
-    expect set_long(eve, 5).status() == 204
+    expect put_min_letters(eve, 5).status() == 204
     expect put_date(eve, accepted(eve, "Third", ["SEVEN"]), "2027-03-02").int_at("clashes.size")
       == 2
   })
@@ -327,9 +323,9 @@ test "a repeat stops standing in a smaller size's way at midnight UTC" with scen
     for date in ["2027-03-01", "2027-03-02"] { _ = scheduled(eve, "Sample", ["SEVEN"], date) }
 
     set_clock("2027-03-01T23:59:59.900Z")
-    expect set_long(eve, 5).text_at("error") == "clash"
+    expect put_min_letters(eve, 5).text_at("error") == "clash"
     set_clock("2027-03-02T00:00:00Z")
-    expect set_long(eve, 5).status() == 204
+    expect put_min_letters(eve, 5).status() == 204
   })
 }
 
@@ -339,7 +335,11 @@ test "a smaller size and a date that it rules out can't both get in at once" wit
     _ = scheduled(eve, "First", ["SEVEN"], "2027-04-01")
     second = accepted(eve, "Second", ["SEVEN"])
     statuses = simulate(only: [], () => tasks.map_index(2, i => {
-      if i == 0 { set_long(eve, 5).status() } else { put_date(fay, second, "2027-04-02").status() }
+      if i == 0 {
+        put_min_letters(eve, 5).status()
+      } else {
+        put_date(fay, second, "2027-04-02").status()
+      }
     }))
 
     expect statuses.has(204) and statuses.has(409)

@@ -26,8 +26,18 @@ pub fn sign_up(name: Str) -> TestClient {
   as_user(name).with_login(anonymous().post("/join", "name={name}&password={name}+password", :form))
 }
 
+// Asks to join as `sign_up` does, but in JSON, and with any Join-Code.
+pub fn try_join(name: Str, code: Str? = none) -> Reply {
+  client = if code is some(sent) { anonymous().with_header("Join-Code", sent) } else { anonymous() }
+  client.post("/join", login_json(name, "{name} password"))
+}
+
 pub fn try_login(name: Str, password: Str) -> Reply {
-  anonymous().post("/login", json.object().put("name", name).put("password", password).finish())
+  anonymous().post("/login", login_json(name, password))
+}
+
+pub fn login_json(name: Str, password: Str) -> Text {
+  json.object().put("name", name).put("password", password).finish()
 }
 
 pub fn logged_in(name: Str) -> TestClient {
@@ -137,6 +147,10 @@ pub fn put_date(client: TestClient, id: Str, date: Str) -> Reply {
 
 pub fn post_swap(client: TestClient, id: Str, other_id: Str) -> Reply {
   client.post("/puzzles/{id}/swap", json.object().put("with", other_id).finish())
+}
+
+pub fn put_min_letters(client: TestClient, letters: Int) -> Reply {
+  client.put("/long-answers", json.object().put("min_letters", letters).finish())
 }
 
 // Sets the server's clock to a time such as "2027-03-01T23:59:59Z".

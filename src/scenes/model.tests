@@ -7,8 +7,8 @@ import server/scenarios { Reply, TestClient, day, move_clock, power_loss, start 
 import ../puzzle { Puzzle }
 import ../samples
 import ./helpers {
-  items_in, logged_in, new_editor, notes_on, outcome, post_note, post_swap, put_date, put_puzzle,
-  sign_up, submit_grid, with_server,
+  items_in, logged_in, new_editor, notes_on, outcome, post_note, post_swap, put_date,
+  put_min_letters, put_puzzle, sign_up, submit_grid, with_server,
 }
 
 // Eve is the editor.
@@ -251,12 +251,7 @@ fn Desk.take_step(edit self, edit clients: List<TestClient>, step: Step) {
       (at, other_at) = (pick % @puzzles.size, other_pick % @puzzles.size)
       @swap_days(at, other_at, post_swap(eve, @puzzles[at].id, @puzzles[other_at].id))
     }
-    :set_long(letters) => {
-      @set_long(
-        letters,
-        eve.put("/long-answers", json.object().put("min_letters", letters).finish()),
-      )
-    }
+    :set_long(letters) => @set_long(letters, put_min_letters(eve, letters))
     :next_day | :next_season => {
       days = if step is :next_day { 1 } else { 90 }
       move_clock(day * days)

@@ -2,13 +2,7 @@
 import json
 import server/scenarios { Reply, anonymous, start }
 import ./helpers {
-  logged_in, outcome, sign_up, start_with_chief, submit_ring, try_login, with_server,
-}
-
-const password = "a long password"
-
-fn try_join(name: Str) -> Reply {
-  anonymous().post("/join", json.object().put("name", name).put("password", password).finish())
+  logged_in, outcome, sign_up, start_with_chief, submit_ring, try_join, try_login, with_server,
 }
 
 // Cyrillic letters in "ann" and "chief", a full-width one in "ann", and a multiplication sign.
@@ -19,7 +13,7 @@ test "a name from another alphabet can't join" with scenarios {
     _ = sign_up("ann")
     for name in false_names {
       expect outcome(try_join(name)) == "400 bad_name"
-      expect try_login(name, password).status() == 401
+      expect try_login(name, "{name} password").status() == 401
     }
 
     expect outcome(anonymous().post("/join", "name=%D0%B0nn&password=a+long+password", :form))
@@ -77,6 +71,6 @@ test "names that differ only in case are the same name, even with an accent" wit
   with_server(() => {
     expect try_join("jos\u{E9}").status() == 200
     expect outcome(try_join("JOS\u{C9}")) == "409 taken"
-    expect try_login("JOS\u{C9}", password).text_at("name") == "jos\u{E9}"
+    expect try_login("JOS\u{C9}", "jos\u{E9} password").text_at("name") == "jos\u{E9}"
   })
 }

@@ -2,8 +2,8 @@
 import server/scenarios { Reply, TestClient, kill, start }
 import ../samples { ring_rows }
 import ./helpers {
-  Desk, accepted, logged_in, new_editor, outcome, post_swap, put_date, scheduled, set_clock,
-  set_up_desk, sign_up, with_server,
+  Desk, accepted, logged_in, new_editor, outcome, post_swap, put_date, put_min_letters, scheduled,
+  set_clock, set_up_desk, sign_up, with_server,
 }
 
 fn first_page(client: TestClient) -> Reply { client.get("/schedule?limit=1") }
@@ -56,7 +56,7 @@ test "a reader carries on past whatever changes no date" with scenarios {
     page = first_page(eve)
     id = accepted(eve, "Ring", ring_rows, by: ann)
     expect put_date(eve, b, "2040-01-05").status() == 204
-    expect eve.put("/long-answers", `{"min_letters": 9}`).status() == 204
+    expect put_min_letters(eve, 9).status() == 204
     expect outcome(post_swap(eve, d, id)) == "409 not_scheduled"
     start([])
     expect read_on(eve, page) == "A 2040-01-03, B 2040-01-05, C 2040-01-07"
