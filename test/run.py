@@ -191,25 +191,26 @@ def try_swapping_at_once(chief):
     for puzzle_id, date in zip(ids, dates):
         call(eve, "PUT", f"/puzzles/{puzzle_id}/date", {"date": date}, 204)
 
-    def expect_one_on_each_date():
-        shown = call(eve, "GET", f"/schedule?from={dates[0]}", expected=200)[1]["puzzles"]
+    def expect_one_on_each_date(shown):
         assert [each["date"] for each in shown] == dates, shown
         assert {each["id"] for each in shown} == set(ids), shown
 
-    def expect_pages_to_agree():
+    def read_at_once():
+        expect_one_on_each_date(call(eve, "GET", f"/schedule?from={dates[0]}", expected=200)[1]["puzzles"])
+
+    def read_in_pages():
         shown = read_schedule(eve, f"from={dates[0]}&limit=1")
         if shown is not None:
-            assert [each["date"] for each in shown] == dates, shown
-            assert {each["id"] for each in shown} == set(ids), shown
+            expect_one_on_each_date(shown)
 
     for _ in range(30):
         with ThreadPoolExecutor(6) as pool:
             calls = [pool.submit(swap, eve, a, b, 204), pool.submit(swap, chief, b, c, 204)]
             for _ in range(8):
-                calls += [pool.submit(expect_one_on_each_date), pool.submit(expect_pages_to_agree)]
+                calls += [pool.submit(read_at_once), pool.submit(read_in_pages)]
         for each in calls:
             each.result()
-        expect_one_on_each_date()
+        read_at_once()
 
 
 def try_a_late_read(chief):
