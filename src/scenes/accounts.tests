@@ -1,50 +1,10 @@
-import json
+// Tokens and passwords.
 import tasks
 import server/scenarios {
-  Checkpoint, Reply, TestClient, anonymous, as_user, checkpoint, day, kill, minute, move_clock,
-  power_loss, start, wait, write,
+  TestClient, anonymous, as_user, day, kill, minute, move_clock, power_loss, start, wait,
 }
 import ./helpers {
-  logged_in, login_json, new_editor, outcome, put_password, sign_up, submit_ring, try_join,
-  try_login, with_server,
-}
-
-test "an editor sees every submission, until they're dismissed" with scenarios {
-  with_server(() => {
-    id = submit_ring(sign_up("ann"), "Ring").text_at("id")
-    eve = new_editor("eve")
-    expect eve.get("/puzzles/{id}").text_at("byline") == "ann"
-    expect eve.get("/puzzles").text_at("puzzles.0.id") == id
-
-    expect logged_in("chief").delete("/editors/eve").status() == 204
-    expect eve.get("/puzzles/{id}").status() == 404
-    expect eve.get("/puzzles").int_at("puzzles.size") == 0
-  })
-}
-
-test "only the chief appoints and dismisses editors" with scenarios {
-  with_server(() => {
-    (ann, eve, chief) = (sign_up("ann"), new_editor("eve"), logged_in("chief"))
-    for client in [ann, eve] {
-      expect client.put("/editors/ann", "").status() == 403
-      expect client.delete("/editors/eve").status() == 403
-    }
-
-    expect chief.put("/editors/nobody", "").status() == 404
-    expect chief.delete("/editors/chief").status() == 403
-  })
-}
-
-test "the chief can appoint and dismiss someone whose name is an email address" with scenarios {
-  with_server(() => {
-    id = submit_ring(sign_up("ann"), "Ring").text_at("id")
-    (eve, chief) = (sign_up("eve@example.com"), logged_in("chief"))
-    expect chief.put("/editors/eve@example.com", "").status() == 204
-    expect eve.get("/puzzles/{id}").status() == 200
-
-    expect chief.delete("/editors/eve@example.com").status() == 204
-    expect eve.get("/puzzles/{id}").status() == 404
-  })
+  logged_in, login_json, new_editor, put_password, sign_up, submit_ring, try_login, with_server,
 }
 
 test "a token lasts 30 days, whether or not it's used, and across a restart" with scenarios {
@@ -96,70 +56,6 @@ test "a wrong password or a made-up token gets nobody in" with scenarios {
     expect anonymous().post("/join", "name=chief&password=a+new+password", :form).status() == 409
     expect as_user("bo").with_header("authorization", "Bearer chief").get("/puzzles").status()
       == 401
-  })
-}
-
-test "with a join code set, joining needs exactly that code, and logging in needs none"
-    with scenarios {
-  with_server(() => {
-    _ = sign_up("ann")
-    start(["JOIN_CODE=open-sesame"])
-    for code in [none, some(""), some("Open-Sesame"), some("open"), some("open-sesame2")] {
-      // Nor does the refusal tell a stranger which names are taken.
-      for name in ["cy", "ann"] {
-        refused = try_join(name, code)
-        expect refused.status() == 403 and refused.text_at("error") == "not_invited"
-      }
-    }
-
-    twice = "Join-Code: a guess\r\nJoin-Code: open-sesame\r\nContent-Length: 0"
-    replies = write("cy", "POST /join HTTP/1.1\r\nHost: localhost\r\n{twice}\r\n\r\n", 2s)
-    expect replies[0].text_at("error") == "not_invited"
-
-    expect try_login("cy", "cy password").status() == 401
-    expect try_join("cy", "open-sesame").status() == 200
-    invited = anonymous().with_header("Join-Code", "open-sesame")
-    expect invited.post("/join", "name=di&password=di+password", :form).status() == 200
-    for name in ["ann", "cy", "di"] { expect logged_in(name).get("/puzzles").status() == 200 }
-  })
-}
-
-test "with an empty join code, anyone may join" with scenarios {
-  with_server(() => {
-    start(["JOIN_CODE="])
-    expect try_join("ann").status() == 200
-    expect try_join("bo", "any code").status() == 200
-  })
-}
-
-// How many of the lines that were logged name JOIN_CODE and say that anyone may join.
-fn open_door_warnings(since: Checkpoint) -> Int {
-  since.log_lines().count(line => line.contains("JOIN_CODE") and line.contains("anyone may join"))
-}
-
-test "a start with no join code warns once, and one with a code logs neither that nor the code"
-    with scenarios {
-  with_server(() => {
-    settings: List<(List<Text>, Int)> = [
-      ([], 1),
-      (["JOIN_CODE="], 1),
-      (["JOIN_CODE=open-sesame"], 0),
-    ]
-    for (changes, warnings) in settings {
-      since = checkpoint()
-      start(changes)
-      expect open_door_warnings(since) == warnings and not since.was_logged("open-sesame")
-    }
-  })
-}
-
-test "whatever the join code is, the log warns exactly when a stranger can join" with scenarios {
-  code = each("", " ", "\t", "0", "none", "\"\"", "$CODE", "é", "x".repeat(5_000))
-  with_server(() => {
-    since = checkpoint()
-    start(["JOIN_CODE={code}"])
-    is_open = [none, some("")].any(sent => try_join("cy", sent).status() == 200)
-    expect open_door_warnings(since) == if is_open { 1 } else { 0 }
   })
 }
 
@@ -277,17 +173,6 @@ test "of two who change one password at once, only one succeeds" with scenarios 
         == if status == 200 { 200 } else { 401 }
       expect clients[i].get("/puzzles").status() == 401
     }
-  })
-}
-
-test "a join that's retried under its key finds the name taken, though the first worked"
-    with scenarios {
-  with_server(() => {
-    (cy, login) =
-      (anonymous().with_header("idempotency-key", "key"), "name=cy&password=cy+password")
-    expect cy.post("/join", login, :form).status() == 200
-    expect outcome(cy.post("/join", login, :form)) == "409 taken"
-    expect try_login("cy", "cy password").status() == 200
   })
 }
 

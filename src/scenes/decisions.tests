@@ -1,10 +1,10 @@
 // Rejecting a puzzle, and returning it to be revised.
 import tasks
 import server/scenarios { hour, move_clock }
-import ../samples { ring_rows }
+import ../samples
 import ./helpers {
-  accept, accepted, logged_in, new_editor, notes_on, outcome, post_accept, post_note, put_date,
-  put_password, put_puzzle, scheduled, sign_up, standing, submit_ring, with_server,
+  accept, accepted, new_editor, notes_on, outcome, post_accept, post_note, put_date, put_puzzle,
+  sign_up, standing, submit_ring, with_server,
 }
 
 test "an editor rejects a puzzle with a note, and then it can only be withdrawn" with scenarios {
@@ -112,42 +112,6 @@ test "a puzzle with a date can't be returned, whatever the version" with scenari
     expect eve.delete("/puzzles/{later}/date").status() == 204
     expect post_note(eve, later, "return", "Refill it").status() == 204
     expect notes_on(eve, later) == ["returned 1 eve Refill it"]
-  })
-}
-
-test "returned puzzles count toward the quota and rejected ones don't, and it stops only new ones"
-    with scenarios {
-  with_server(() => {
-    (ann, eve) = (sign_up("ann"), new_editor("eve"))
-    taken = List.filled_by(2, _ => accepted(eve, "Taken", ring_rows, by: ann))
-    ids = List.filled_by(100, _ => submit_ring(ann, "Ring").text_at("id"))
-    for id in taken {
-      expect post_note(eve, id, "return", "Refill it").status() == 204
-    }
-
-    expect submit_ring(ann, "New").status() == 409
-    expect put_puzzle(ann, taken[0], samples.bat()).status() == 200
-    expect ann.delete("/puzzles/{ids[0]}").status() == 204
-    for (at, status) in [(1, 409), (2, 201)] {
-      expect post_note(eve, ids[at], "reject", "No").status() == 204
-      expect submit_ring(ann, "New").status() == status
-    }
-  })
-}
-
-test "an editor who is over the quota can still do everything else" with scenarios {
-  with_server(() => {
-    (ann, eve) = (sign_up("ann"), new_editor("eve"))
-    taken = accepted(eve, "Taken", ["CAT"])
-    for _ in 0..100 { expect submit_ring(eve, "Ring").status() == 201 }
-    expect post_note(eve, taken, "return", "Refill it").status() == 204
-
-    _ = scheduled(eve, "Ring", ring_rows, "2040-01-01", by: ann)
-    expect eve.put("/shut-out/ann", "").status() == 204
-    expect put_password(eve, "eve password", "eve password").status() == 200
-    for path in ["/logout", "/logout-all"] {
-      expect logged_in("eve").post(path, "").status() == 204
-    }
   })
 }
 

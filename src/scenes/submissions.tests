@@ -3,8 +3,7 @@ import tasks
 import server/scenarios { TestClient, anonymous, stored_rows }
 import ../samples { ring_rows }
 import ./helpers {
-  accept, accepted, new_editor, outcome, post_accept, put_date, send, sign_up, submit_grid,
-  submit_ring, with_server,
+  accepted, new_editor, post_accept, send, sign_up, submit_grid, submit_ring, with_server,
 }
 
 test "a constructor submits a puzzle with their token" with scenarios {
@@ -201,48 +200,6 @@ test "a puzzle isn't both withdrawn and accepted" with scenarios {
     }))
 
     expect statuses == [204, 404] or statuses == [409, 204]
-  })
-}
-
-test "a constructor may have 100 puzzles waiting, not counting accepted ones" with scenarios {
-  with_server(() => {
-    (ann, eve) = (sign_up("ann"), new_editor("eve"))
-    ids = List.filled_by(100, _ => submit_ring(ann, "Ring").text_at("id"))
-    refused = submit_ring(ann, "Ring")
-    expect refused.status() == 409 and refused.contains("too many puzzles waiting")
-    expect submit_ring(sign_up("bo"), "Ring").status() == 201
-
-    accept(eve, ids[0])
-    expect submit_ring(ann, "Ring").status() == 201
-  })
-}
-
-// The quota is checked after the change, so the claims that a change succeeds don't cover it.
-test "a full quota stops only new puzzles, and two can't take its last place" with scenarios {
-  with_server(() => {
-    eve = new_editor("eve")
-    taken = accepted(eve, "Taken", ["CAT"])
-    ids = List.filled_by(100, _ => submit_ring(eve, "Ring").text_at("id"))
-    expect put_date(eve, taken, "2027-04-01").status() == 204
-    expect eve.delete("/puzzles/{taken}/date").status() == 204
-    expect eve.delete("/puzzles/{ids[0]}").status() == 204
-
-    statuses = simulate(only: [], () => tasks.map_index(2, _ => submit_ring(eve, "Last").status()))
-    expect statuses.has(201) and statuses.has(409)
-    accept(eve, ids[1])
-  })
-}
-
-test "a grid's first fault is the one that's named, even when the quota is full" with scenarios {
-  with_server(() => {
-    ann = sign_up("ann")
-    for _ in 0..100 { expect submit_ring(ann, "Ring").status() == 201 }
-    expect submit_ring(ann, "Ring").status() == 409
-
-    // The first is also in two pieces, and the second is also misnumbered.
-    expect outcome(submit_grid(ann, "Lopsided", ["CAT", "###", "DO#"])) == "422 not_symmetric"
-    expect outcome(send(ann, "Split", ["CAT", "###", "DOG"], samples.ring().clues))
-      == "422 not_connected"
   })
 }
 

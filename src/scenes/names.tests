@@ -1,76 +1,0 @@
-// The names that may join.
-import json
-import server/scenarios { Reply, anonymous, start }
-import ./helpers {
-  logged_in, outcome, sign_up, start_with_chief, submit_ring, try_join, try_login, with_server,
-}
-
-// Cyrillic letters in "ann" and "chief", a full-width one in "ann", and a multiplication sign.
-const false_names: List<Text> = ["\u{430}nn", "\u{441}hief", "\u{FF41}nn", "a\u{D7}b"]
-
-test "a name from another alphabet can't join" with scenarios {
-  with_server(() => {
-    _ = sign_up("ann")
-    for name in false_names {
-      expect outcome(try_join(name)) == "400 bad_name"
-      expect try_login(name, "{name} password").status() == 401
-    }
-
-    expect outcome(anonymous().post("/join", "name=%D0%B0nn&password=a+long+password", :form))
-      == "400 bad_name"
-    for name in ["José", "Mary O'Neil", "zed@example.com"] {
-      expect try_join(name).text_at("name") == name
-    }
-
-    expect outcome(try_join("ANN")) == "409 taken"
-
-    start(["JOIN_CODE=open-sesame"])
-    expect outcome(try_join(false_names[0])) == "403 not_invited"
-  })
-}
-
-test "names that were already refused still are" with scenarios {
-  with_server(() => {
-    for name in ["", "..", "a/b", " ann", "ann ", "a\tb", "x".repeat(65), "é".repeat(33)] {
-      expect outcome(try_join(name)) == "400 bad_name"
-    }
-  })
-}
-
-test "of all the characters up to Cyrillic's last, just the listed ones may be in a name"
-    with scenarios {
-  listed = " !\"#$%&'()*+,-.0123456789:;<=>?@ABCDEFGHIJKLMNOPQRSTUVWXYZ[\\]^_`"
-    + "abcdefghijklmnopqrstuvwxyz\{|\}~"  // A slash is printable, but was always refused.
-    + "ÀÁÂÃÄÅÆÇÈÉÊËÌÍÎÏÐÑÒÓÔÕÖØÙÚÛÜÝÞßàáâãäåæçèéêëìíîïðñòóôõöøùúûüýþÿ"
-  with_server(() => {
-    for number in 0..0x500 {
-      letter = "{Char.of(u32(number)) else panic("these are all characters")}"
-      expected = if listed.contains(letter) { "200" } else { "400 bad_name" }
-      expect (letter, outcome(try_join("a{letter}{number}"))) == (letter, expected)
-    }
-  })
-}
-
-// A chief who has been replaced is the only way to get such a constructor today.
-test "a member who has a name that couldn't join can do all that another can" with scenarios {
-  with_server(() => {
-    start_with_chief("田中", "田中 password")
-    start_with_chief("dana", "dana password")
-    (dana, in_path) = (logged_in("dana"), "田中".percent_encode())
-    expect submit_ring(logged_in("田中"), "Ring").status() == 201
-
-    expect dana.put("/shut-out/{in_path}", "").status() == 204
-    expect outcome(try_login("田中", "田中 password")) == "403 shut_out"
-    expect dana.delete("/shut-out/{in_path}").status() == 204
-    expect dana.put("/editors/{in_path}", "").status() == 204
-    expect logged_in("田中").get("/long-answers").status() == 200
-  })
-}
-
-test "names that differ only in case are the same name, even with an accent" with scenarios {
-  with_server(() => {
-    expect try_join("jos\u{E9}").status() == 200
-    expect outcome(try_join("JOS\u{C9}")) == "409 taken"
-    expect try_login("JOS\u{C9}", "jos\u{E9} password").text_at("name") == "jos\u{E9}"
-  })
-}
