@@ -1,7 +1,5 @@
-import json
 import tasks
-import server/scenarios { Reply, TestClient, day, kill, move_clock, start }
-import ../samples { ring_rows }
+import server/scenarios { day, kill, move_clock, start }
 import ./helpers {
   accept, accepted, new_editor, post_accept, put_date, put_min_letters, scheduled, set_clock,
   sign_up, submit_ring, with_server,
@@ -17,23 +15,6 @@ test "an editor accepts a puzzle, and its constructor can't" with scenarios {
     for _ in 0..2 { accept(eve, id) }
     expect ann.get("/puzzles/{id}").text_at("status") == "accepted"
     expect post_accept(eve, "nothing").status() == 404
-  })
-}
-
-test "a list can be narrowed to one status" with scenarios {
-  with_server(() => {
-    (ann, bo, eve) = (sign_up("ann"), sign_up("bo"), new_editor("eve"))
-    (taken, waiting) =
-      (submit_ring(ann, "One").text_at("id"), submit_ring(ann, "Two").text_at("id"))
-    accept(eve, taken)
-    for (status, id) in [("accepted", taken), ("submitted", waiting)] {
-      for client in [ann, eve] {
-        listed = client.get("/puzzles?status={status}")
-        expect listed.int_at("puzzles.size") == 1 and listed.text_at("puzzles.0.id") == id
-      }
-
-      expect bo.get("/puzzles?status={status}").int_at("puzzles.size") == 0
-    }
   })
 }
 
@@ -104,55 +85,6 @@ test "a move is judged when it's saved, even if it was begun before midnight" wi
     id = scheduled(eve, "Next", ["CAT"], "2027-03-02")
     set_clock("2027-03-01T23:59:59Z")
     expect put_date(eve.with_slow_body(2s), id, "2027-03-03").text_at("error") == "already_run"
-  })
-}
-
-test "the schedule is in order of date, from today or another day" with scenarios {
-  with_server(() => {
-    (ann, eve) = (sign_up("ann"), new_editor("eve"))
-    for date in ["2027-05-01", "2027-03-01", "2027-04-01"] {
-      _ = scheduled(eve, date, ["CAT"], date)
-    }
-
-    move_clock(day)
-    upcoming = eve.get("/schedule")
-    expect upcoming.int_at("puzzles.size") == 2
-      and upcoming.text_at("puzzles.0.date") == "2027-04-01"
-    expect eve.get("/schedule?from=2027-03-01").int_at("puzzles.size") == 3
-    expect ann.get("/schedule").int_at("puzzles.size") == 0
-  })
-}
-
-test "a constructor's schedule has their own puzzles, in pages that may split a date"
-    with scenarios {
-  with_server(() => {
-    (ann, bo, eve) = (sign_up("ann"), sign_up("bo"), new_editor("eve"))
-    for (title, date) in [
-      ("Last", "9999-12-31"),
-      ("One", "2027-04-01"),
-      ("Two", "2027-04-01"),
-      ("Early", "2027-03-31"),
-    ] {
-      for constructor in [ann, bo] {
-        _ = scheduled(eve, "{title} by {constructor.name}", ring_rows, date, by: constructor)
-      }
-    }
-
-    for constructor in [ann, bo] {
-      var cursor = ""
-      for title in ["One", "Two", "Last"] {
-        page = constructor.get("/schedule?from=2027-04-01&limit=1&cursor={cursor}")
-        expect page.text_at("puzzles.0.title") == "{title} by {constructor.name}"
-        expect (page.json_at("next") == "null") == (title == "Last")
-        if title != "Last" { cursor = page.text_at("next") }
-      }
-
-      expect constructor.get("/schedule?from=0001-01-01").int_at("puzzles.size") == 4
-    }
-
-    // Someone else's cursor doesn't lead to their puzzles.
-    borrowed = ann.get("/schedule?limit=1").text_at("next")
-    expect not bo.get("/schedule?cursor={borrowed}").contains("by ann")
   })
 }
 

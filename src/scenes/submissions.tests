@@ -1,3 +1,4 @@
+// Sending a puzzle in, reading it and withdrawing it.
 import json
 import tasks
 import server/scenarios { TestClient, anonymous, stored_rows }
@@ -147,17 +148,6 @@ test "a constructor sees their own submissions, and nobody else's" with scenario
   })
 }
 
-test "a list comes in pages, oldest first" with scenarios {
-  with_server(() => {
-    ann = sign_up("ann")
-    for title in ["One", "Two", "Three"] { _ = submit_ring(ann, title) }
-    first = ann.get("/puzzles?limit=2")
-    expect first.int_at("puzzles.size") == 2 and first.text_at("puzzles.0.title") == "One"
-    last = ann.get("/puzzles?limit=2&cursor={first.text_at("next")}")
-    expect last.text_at("puzzles.0.title") == "Three" and last.json_at("next") == "null"
-  })
-}
-
 fn submit_with_key(client: TestClient, key: Int) -> scenarios.Reply {
   submit_ring(client.with_header("idempotency-key", "key-{key}"), "Ring")
 }
@@ -200,27 +190,5 @@ test "a puzzle isn't both withdrawn and accepted" with scenarios {
     }))
 
     expect statuses == [204, 404] or statuses == [409, 204]
-  })
-}
-
-test "a page has 50 puzzles, unless a limit from 1 to 200 says otherwise" with scenarios {
-  with_server(() => {
-    ann = sign_up("ann")
-    for _ in 0..100 { expect submit_ring(ann, "Ring").status() == 201 }
-    (usual, whole) = (ann.get("/puzzles"), ann.get("/puzzles?limit=200"))
-    expect usual.int_at("puzzles.size") == 50 and usual.json_at("next") != "null"
-    expect whole.int_at("puzzles.size") == 100 and whole.json_at("next") == "null"
-    for list in ["/puzzles", "/schedule"] {
-      for limit in [0, 201] { expect ann.get("{list}?limit={limit}").status() == 400 }
-    }
-  })
-}
-
-test "a list can't be narrowed to a status or a date that doesn't exist" with scenarios {
-  with_server(() => {
-    ann = sign_up("ann")
-    for path in ["/puzzles?status=lost", "/schedule?from=2040-02-30"] {
-      expect ann.get(path).status() == 400
-    }
   })
 }

@@ -1,10 +1,111 @@
-// Reading the schedule in pages while it changes.
-import server/scenarios { Reply, TestClient, kill, start }
+// The list of puzzles, the schedule, and their pages.
+import server/scenarios { Reply, TestClient, day, kill, move_clock, start }
 import ../samples { ring_rows }
 import ./helpers {
-  Desk, accepted, logged_in, new_editor, outcome, post_swap, put_date, put_min_letters, scheduled,
-  set_clock, set_up_desk, sign_up, with_server,
+  Desk, accept, accepted, logged_in, new_editor, outcome, post_swap, put_date, put_min_letters,
+  scheduled, set_clock, set_up_desk, sign_up, submit_ring, with_server,
 }
+
+test "a list comes in pages, oldest first" with scenarios {
+  with_server(() => {
+    ann = sign_up("ann")
+    for title in ["One", "Two", "Three"] { _ = submit_ring(ann, title) }
+    first = ann.get("/puzzles?limit=2")
+    expect first.int_at("puzzles.size") == 2 and first.text_at("puzzles.0.title") == "One"
+    last = ann.get("/puzzles?limit=2&cursor={first.text_at("next")}")
+    expect last.text_at("puzzles.0.title") == "Three" and last.json_at("next") == "null"
+  })
+}
+
+test "a page has 50 puzzles, unless a limit from 1 to 200 says otherwise" with scenarios {
+  with_server(() => {
+    ann = sign_up("ann")
+    for _ in 0..100 { expect submit_ring(ann, "Ring").status() == 201 }
+    (usual, whole) = (ann.get("/puzzles"), ann.get("/puzzles?limit=200"))
+    expect usual.int_at("puzzles.size") == 50 and usual.json_at("next") != "null"
+    expect whole.int_at("puzzles.size") == 100 and whole.json_at("next") == "null"
+    for list in ["/puzzles", "/schedule"] {
+      for limit in [0, 201] { expect ann.get("{list}?limit={limit}").status() == 400 }
+    }
+  })
+}
+
+test "a list can be narrowed to one status" with scenarios {
+  with_server(() => {
+    (ann, bo, eve) = (sign_up("ann"), sign_up("bo"), new_editor("eve"))
+    (taken, waiting) =
+      (submit_ring(ann, "One").text_at("id"), submit_ring(ann, "Two").text_at("id"))
+    accept(eve, taken)
+    for (status, id) in [("accepted", taken), ("submitted", waiting)] {
+      for client in [ann, eve] {
+        listed = client.get("/puzzles?status={status}")
+        expect listed.int_at("puzzles.size") == 1 and listed.text_at("puzzles.0.id") == id
+      }
+
+      expect bo.get("/puzzles?status={status}").int_at("puzzles.size") == 0
+    }
+  })
+}
+
+test "a list can't be narrowed to a status or a date that doesn't exist" with scenarios {
+  with_server(() => {
+    ann = sign_up("ann")
+    for path in ["/puzzles?status=lost", "/schedule?from=2040-02-30"] {
+      expect ann.get(path).status() == 400
+    }
+  })
+}
+
+test "the schedule is in order of date, from today or another day" with scenarios {
+  with_server(() => {
+    (ann, eve) = (sign_up("ann"), new_editor("eve"))
+    for date in ["2027-05-01", "2027-03-01", "2027-04-01"] {
+      _ = scheduled(eve, date, ["CAT"], date)
+    }
+
+    move_clock(day)
+    upcoming = eve.get("/schedule")
+    expect upcoming.int_at("puzzles.size") == 2
+      and upcoming.text_at("puzzles.0.date") == "2027-04-01"
+    expect eve.get("/schedule?from=2027-03-01").int_at("puzzles.size") == 3
+    expect ann.get("/schedule").int_at("puzzles.size") == 0
+  })
+}
+
+test "a constructor's schedule has their own puzzles, in pages that may split a date"
+    with scenarios {
+  with_server(() => {
+    (ann, bo, eve) = (sign_up("ann"), sign_up("bo"), new_editor("eve"))
+    for (title, date) in [
+      ("Last", "9999-12-31"),
+      ("One", "2027-04-01"),
+      ("Two", "2027-04-01"),
+      ("Early", "2027-03-31"),
+    ] {
+      for constructor in [ann, bo] {
+        _ = scheduled(eve, "{title} by {constructor.name}", ring_rows, date, by: constructor)
+      }
+    }
+
+    for constructor in [ann, bo] {
+      var cursor = ""
+      for title in ["One", "Two", "Last"] {
+        page = constructor.get("/schedule?from=2027-04-01&limit=1&cursor={cursor}")
+        expect page.text_at("puzzles.0.title") == "{title} by {constructor.name}"
+        expect (page.json_at("next") == "null") == (title == "Last")
+        if title != "Last" { cursor = page.text_at("next") }
+      }
+
+      expect constructor.get("/schedule?from=0001-01-01").int_at("puzzles.size") == 4
+    }
+
+    // Someone else's cursor doesn't lead to their puzzles.
+    borrowed = ann.get("/schedule?limit=1").text_at("next")
+    expect not bo.get("/schedule?cursor={borrowed}").contains("by ann")
+  })
+}
+
+// ## Reading the schedule in pages while it changes
 
 fn first_page(client: TestClient) -> Reply { client.get("/schedule?limit=1") }
 
