@@ -1,10 +1,23 @@
-// Rejecting a puzzle, and returning it to be revised.
+// Accepting a puzzle, rejecting it, and returning it to be revised.
 import tasks
 import server/scenarios { hour, move_clock }
 import ../samples
 import ./helpers {
   accept, accepted, new_editor, notes_on, outcome, post_accept, post_note, put_date, put_puzzle,
   sign_up, standing, submit_ring, with_server,
+}
+
+test "an editor accepts a puzzle, and its constructor can't" with scenarios {
+  with_server(() => {
+    (ann, eve) = (sign_up("ann"), new_editor("eve"))
+    id = submit_ring(ann, "Ring").text_at("id")
+    expect post_accept(ann, id).status() == 403
+    expect ann.get("/puzzles/{id}").text_at("status") == "submitted"
+
+    for _ in 0..2 { accept(eve, id) }
+    expect ann.get("/puzzles/{id}").text_at("status") == "accepted"
+    expect post_accept(eve, "nothing").status() == 404
+  })
 }
 
 test "an editor rejects a puzzle with a note, and then it can only be withdrawn" with scenarios {
