@@ -9,5 +9,5 @@ limits src/main.stet
   nobody may use saved_state.Tx.skip_proof
   // Who counts as an editor is decided in one place.
   only src/routes/accounts may use members.set_role
-  // Nobody is shut out without their waiting puzzles going too.
+  // Nobody is shut out without their waiting and rejected puzzles going too.
   only src/state/state may use members.disable

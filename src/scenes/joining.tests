@@ -28,7 +28,8 @@ test "a name from another alphabet can't join" with scenarios {
   })
 }
 
-test "names that were already refused still are" with scenarios {
+test "a name can't be empty, two dots or over 64 bytes, or have a slash, a tab or an outer space"
+    with scenarios {
   with_server(() => {
     for name in ["", "..", "a/b", " ann", "ann ", "a\tb", "x".repeat(65), "é".repeat(33)] {
       expect outcome(try_join(name)) == "400 bad_name"
@@ -39,7 +40,7 @@ test "names that were already refused still are" with scenarios {
 test "of all the characters up to Cyrillic's last, just the listed ones may be in a name"
     with scenarios {
   listed = " !\"#$%&'()*+,-.0123456789:;<=>?@ABCDEFGHIJKLMNOPQRSTUVWXYZ[\\]^_`"
-    + "abcdefghijklmnopqrstuvwxyz\{|\}~"  // A slash is printable, but was always refused.
+    + "abcdefghijklmnopqrstuvwxyz\{|\}~"  // A slash is printable, but no name may have one.
     + "ÀÁÂÃÄÅÆÇÈÉÊËÌÍÎÏÐÑÒÓÔÕÖØÙÚÛÜÝÞßàáâãäåæçèéêëìíîïðñòóôõöøùúûüýþÿ"
   with_server(() => {
     for number in 0..0x500 {

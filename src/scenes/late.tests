@@ -115,7 +115,7 @@ test "a write that arrives late shows no clash, and doesn't repeat a stored repl
   })
 }
 
-test "nor is a large or chunked puzzle taken from a token that has ended" with scenarios {
+test "a large or chunked puzzle is refused if its token ends while it's arriving" with scenarios {
   (loss, is_chunked) = (each(Loss.all.filter(loss => loss is not :dismissal)), each(false, true))
   with_server(() => {
     _ = new_editor("eve")

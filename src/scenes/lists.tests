@@ -135,7 +135,8 @@ test "a swap between two pages has the reader start again, even after a restart"
   })
 }
 
-test "so does a date that's given, moved or taken away" with scenarios {
+test "a date that's given, moved or taken away between two pages has the reader start again"
+    with scenarios {
   change = each("give", "move", "take")
   with_server(() => {
     Desk { eve, c, d, .. } = set_up_desk(c_date: "2040-01-07")
@@ -151,7 +152,7 @@ test "so does a date that's given, moved or taken away" with scenarios {
   })
 }
 
-test "a reader carries on past whatever changes no date" with scenarios {
+test "a schedule's reader carries on past whatever changes no date" with scenarios {
   with_server(() => {
     Desk { ann, eve, b, d, .. } = set_up_desk(c_date: "2040-01-07")
     page = first_page(eve)
@@ -164,7 +165,8 @@ test "a reader carries on past whatever changes no date" with scenarios {
   })
 }
 
-test "a constructor starts again only for a puzzle of their own" with scenarios {
+test "a constructor has to read the schedule again only if one of their own dates changes"
+    with scenarios {
   with_server(() => {
     Desk { ann, eve, b, c, d, .. } = set_up_desk(c_date: "2040-01-07")
     page = first_page(ann)
@@ -206,7 +208,7 @@ test "a cursor with no edition is refused, and one that can't be read gets the f
     for client in [ann, eve] {
       page = first_page(client)
 
-      // The earlier program sent just the last part.
+      // Before there were editions, a cursor had just the last part.
       earlier = page.text_at("next").cut_last('.').1 else panic("a cursor has several parts")
       expect outcome(client.get("/schedule?limit=1&cursor={earlier}")) == "409 stale_cursor"
       for junk in ["", "junk", "a.b.c.d"] {

@@ -21,7 +21,7 @@ test "editors set how many letters count as long" with scenarios {
   })
 }
 
-test "a smaller size is refused while an upcoming puzzle would clash" with scenarios {
+test "a lower min_letters is refused while an upcoming puzzle would clash" with scenarios {
   with_server(() => {
     eve = new_editor("eve")
     (first, second) = (accepted(eve, "First", ["SEVEN"]), accepted(eve, "Second", ["SEVEN"]))
@@ -41,7 +41,7 @@ test "a smaller size is refused while an upcoming puzzle would clash" with scena
   })
 }
 
-test "a repeat stops standing in a smaller size's way at midnight UTC" with scenarios {
+test "a repeat stops standing in the way of a lower min_letters at midnight UTC" with scenarios {
   with_server(() => {
     eve = new_editor("eve")
     for date in ["2027-03-01", "2027-03-02"] { _ = scheduled(eve, "Sample", ["SEVEN"], date) }
@@ -53,7 +53,7 @@ test "a repeat stops standing in a smaller size's way at midnight UTC" with scen
   })
 }
 
-test "a smaller size and a date that it rules out can't both get in at once" with scenarios {
+test "a lower min_letters and a date that it rules out can't both get in at once" with scenarios {
   with_server(() => {
     (eve, fay) = (new_editor("eve"), new_editor("fay"))
     _ = scheduled(eve, "First", ["SEVEN"], "2027-04-01")

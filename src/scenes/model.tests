@@ -358,7 +358,8 @@ test "the server agrees with a plain list of puzzles" (steps: Steps) with scenar
 }
 
 // Generated steps seldom reach a swap that clashes.
-test "they agree on every swap once five letters count as long" with scenarios {
+test "the server agrees with the plain list on every swap, once five letters count as long"
+    with scenarios {
   expect_agreement([
     :schedule(3, :far),
     :set_long(5),

@@ -7,7 +7,7 @@ import ./helpers {
   sign_up, standing, submit_ring, try_login, with_server,
 }
 
-test "shutting out removes a constructor's waiting puzzles and no others, and keeps them out"
+test "a shut-out removes just the constructor's waiting and rejected puzzles, and keeps them out"
     with scenarios {
   with_server(() => {
     (ann, bob, eve) = (sign_up("ann"), sign_up("bob"), new_editor("eve"))
@@ -59,7 +59,8 @@ test "only an editor shuts out or lets in, and only a constructor" with scenario
   })
 }
 
-test "a repeat changes nothing, and someone who is shut out can't be appointed" with scenarios {
+test "shutting out or letting in twice changes nothing, and nobody is appointed while shut out"
+    with scenarios {
   with_server(() => {
     (eve, chief, name) = (new_editor("eve"), logged_in("chief"), "zed@example.com")
     _ = sign_up(name)

@@ -37,7 +37,7 @@ test "two scheduled puzzles trade dates and nothing else, and trade back" with s
   })
 }
 
-test "a puzzle with no date takes the other's, whichever is in the path" with scenarios {
+test "in a swap, a puzzle with no date takes the other's, whichever is in the path" with scenarios {
   with_server(() => {
     Desk { eve, a, b, c, d, .. } = set_up_desk()
     expect post_swap(eve, a, c).status() == 204
@@ -51,7 +51,8 @@ test "a puzzle with no date takes the other's, whichever is in the path" with sc
   })
 }
 
-test "puzzles that share a date keep it, and one can leave without the other" with scenarios {
+test "swapped puzzles that share a date keep it, and one can be swapped away without the other"
+    with scenarios {
   with_server(() => {
     Desk { eve, a, b, c, .. } = set_up_desk(c_date: "2040-01-03")
     expect post_swap(eve, a, c).status() == 204
@@ -110,7 +111,7 @@ test "a puzzle can't be swapped until it's accepted" with scenarios {
   })
 }
 
-test "a retry under the same key doesn't swap them back" with scenarios {
+test "a swap that's retried under its key doesn't swap the two back" with scenarios {
   with_server(() => {
     Desk { eve, a, b, .. } = set_up_desk()
     for _ in 0..2 {
@@ -160,7 +161,8 @@ test "a swap is refused if either puzzle would clash, and moves neither" with sc
   })
 }
 
-test "if both puzzles would clash, the refusal is about the one in the path" with scenarios {
+test "if both puzzles in a swap would clash, the refusal is about the one in the path"
+    with scenarios {
   with_server(() => {
     eve = new_editor("eve")
     spring = scheduled(eve, "Spring", ["EIGHTEEN"], "2027-04-01")
@@ -181,7 +183,7 @@ test "a puzzle that has a long answer twice can't be swapped in" with scenarios 
   })
 }
 
-test "a puzzle doesn't clash with the one whose place it takes" with scenarios {
+test "a swapped puzzle doesn't clash with the one whose place it takes" with scenarios {
   with_server(() => {
     eve = new_editor("eve")
     first = scheduled(eve, "First", ["EIGHTEEN"], "2027-04-01")
