@@ -29,46 +29,63 @@
 12. A server that's serving has a member with its `CHIEF_NAME`, if it was given one.
 
 ## Other rules
-- Day ninety counts, so two runs of a long answer have to be at least 91 days apart.
-- A grid with one long answer twice clashes with itself. It may be submitted and accepted, but it
-  can't be scheduled.
-- Any editor may raise or lower `min_letters`. Lowering it is refused while a puzzle that hasn't run
-  would clash.
-- A puzzle has run from the start of its date in UTC, by the server's clock, even if that's set back.
-- The two small leaks that README.md names are accepted.
-- A note may be all spaces, though a title or a clue may not. A puzzle may have any number of notes.
-- An editor may accept a returned puzzle that hasn't been revised, and its notes stay.
-- Giving a date names no version. It's for whichever one is accepted at that moment.
-- A revision that's the same as the puzzle still makes a new version.
+
+### Puzzles
+- A puzzle needs at least one answer. Its clues may come in any order. A letter needn't be crossed.
+- A title has up to 200 characters, a clue up to 500, and a whole submission or revision up to 256 KiB.
+- A grid with several faults is refused for the first of `not_symmetric`, `not_connected` and
+  `misnumbered`.
+- A constructor with 100 or more puzzles submitted or returned gets 409 for a new one, though a bad
+  grid's 422 comes first. Returns may take them past 100, and the quota refuses nothing else.
+- A revision keeps its puzzle's id, `submitted_at`, notes and place in lists. It makes a new version even
+  if it's the same as the puzzle, and earlier versions aren't kept.
+- Someone else's puzzle gets 404 from a constructor. An editor gets 403 for revising or withdrawing it.
+- Editors may submit puzzles too, and accept their own.
+
+### Decisions
+- A note has 1 to 2,000 characters, and may be all spaces, though a title or a clue may not.
+- A puzzle may have any number of `notes`. They come oldest first, each with its `decision`, `version`,
+  `text`, `editor` and `at`.
+- An editor may accept a returned puzzle that hasn't been revised.
 - A note, a `version` or a revision that can't be read gets 400, whatever puzzle it's for. So does a
   `version` of 2^63 or more.
+- Any other 409, or a 403 or 404, comes before `wrong_version` and before a revision's 422.
+
+### Dates
 - Several puzzles may share a date, if they share no long answer.
-- A puzzle can be given today's date, which is then final, but not an earlier one.
-- Giving a puzzle the date that it already has, or accepting its version again, succeeds and changes
-  nothing. Naming another version of an accepted puzzle gets 409 `wrong_version`.
-- Swapping two puzzles that have the same date succeeds and changes nothing, even if they've run.
-- A swap's clashes are those of the schedule as it would be afterward. If both puzzles would have
-  some, the refusal is about the one in the path.
-- Only whole answers clash, in either direction. EIGHTEEN doesn't clash with EIGHTEENTH.
+- A date or a swap names no version. It's for whichever one is accepted at that moment.
+- Giving a puzzle the date that it has, or swapping two that have the same date, succeeds and changes
+  nothing, even if they've run.
+- A swap gives 204, or the first of these: 403 for a constructor; 400 if `with` is missing, isn't text or
+  is the id in the path; 404; and then 409 `not_accepted`, `not_scheduled`, `already_run` or `clash`. If
+  both puzzles would clash, the refusal is about the one in the path.
 - `min_letters` is at least 2. If a new value would make several puzzles clash, the refusal is about
   one of them.
-- A puzzle needs at least one answer. Its clues may come in any order. A letter needn't be crossed.
-- A title has up to 200 characters, a clue up to 500, and a whole submission up to 256 KiB.
-- A constructor with 100 or more puzzles waiting, which means submitted or returned, gets 409 for a
-  new one, though a bad grid's 422 comes first. The quota refuses nothing else.
-- Someone else's puzzle gets 404 from a constructor, as if it didn't exist.
-- Each page of `/puzzles` is read at its own moment.
-- A `/schedule` cursor gets `schedule_changed` even if the changes cancel out, or are all before `from`.
-- A cursor that can't be read gets the first page.
-- Editors may submit puzzles too, and accept their own.
-- A read may have a body, which is ignored. It's answered by its caller's rights once that has arrived.
+
+### Lists
+- `/puzzles` lists the oldest first, and each page is read at its own moment.
+- A `/schedule` cursor outlasts a restart. With no `from`, it keeps the first page's, even past midnight.
+- Editors share one schedule, so they can follow each other's cursors.
+- A cursor gets `schedule_changed` even if the changes cancel out, or are all before `from`, but
+  `stale_cursor` comes first. One that can't be read gets the first page.
+
+### Members
+- A name that joins may have only printable ASCII, and the letters from U+00C0 to U+00FF without × and ÷.
+  It's judged as it's sent, so é can't be an e and a combining accent. Any other gets 400 `bad_name`, as
+  does one of over 64 bytes, or with a slash, or a space at either end. `CHIEF_NAME` may be in any
+  alphabet.
+- Names that differ only in case are the same name.
+- If there's a join code, a join without exactly that code gets 403 `not_invited`, whatever else is wrong
+  with its name or password. A header that's sent twice isn't the code. Logins need none.
 - A token lasts 30 days. A member has up to 20, and one more login ends the least recently used.
-- Names that differ only in case are the same name. The chief can't be dismissed.
-- A name is judged as it's sent, so one that writes é as an e and a combining accent can't join.
-- A join without the right `Join-Code` gets 403 `not_invited`, whatever else is wrong with its name
-  or password. A header that's sent twice isn't the right one.
+- A read may have a body, which is ignored.
+- A wrong `old_password` gets 403, and a `new_password` that joining would refuse gets 400. Neither
+  changes anything. After ten wrong ones, a member gets one try every 30 seconds, and 429 in between.
 - A new password may be the same as the old one. It still ends every token.
-- Older data that has several chiefs keeps them all, until a start adds a new one.
-- A member who is shut out and gives a wrong password gets 401, like anyone else.
+- The chief can't be dismissed. One who is replaced keeps their puzzles.
+- Someone who is shut out keeps their name. Their login gets 403 `shut_out`, or 401 with a wrong
+  password. Appointing them, or returning their accepted puzzle that has no date, gets 409 `shut_out`.
 - Repeating a shut-out, or letting in someone who isn't shut out, succeeds and changes nothing.
   Either gets 404 for an unknown name, and 403 for an editor's or the chief's, even from the chief.
+- An `Idempotency-Key` is kept in memory for a day, at 300 to 500 bytes, even after a shut-out. So memory
+  that's been filled with keys is only freed as they expire.
